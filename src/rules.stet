@@ -7,6 +7,50 @@ pub data Condition { arg: ArgIndex, mask: u64, value: u64, is_equal: Bool }
 
 pub fn Condition.holds(self, args: Args) -> Bool { (args[@arg] & @mask == @value) == @is_equal }
 
+// One bit that isn't 0 is 1, so the opposite of an equality on one bit is another equality.
+pub fn Condition.negated(self) -> Condition {
+  if @is_equal and @mask.is_power_of_two() { return Condition { ..self, value: @value ^ @mask } }
+  Condition { ..self, is_equal: not @is_equal }
+}
+
+type Outcome = met | unmet | depends(Condition)
+
+// What's left of this condition once the fact is known to hold.
+fn Condition.given(self, fact: Condition) -> Outcome {
+  if @arg != fact.arg { return :depends(self) }
+  when_equal: Outcome = if @is_equal { :met } else { :unmet }
+  when_different: Outcome = if @is_equal { :unmet } else { :met }
+
+  if not fact.is_equal {
+    includes_fact = @mask & fact.mask == fact.mask and @value & fact.mask == fact.value
+    return if includes_fact { when_different } else { :depends(self) }
+  }
+
+  if (@value ^ fact.value) & @mask & fact.mask != 0 { return when_different }
+  unknown = @mask & ~fact.mask
+  if unknown == 0 { return when_equal }
+  :depends(Condition { ..self, mask: unknown, value: @value & unknown })
+}
+
+// Whether the fact plainly makes one of the conditions false.
+pub fn rules_out(fact: Condition, conditions: [Condition]) -> Bool {
+  conditions.any(condition => condition.given(fact) is :unmet)
+}
+
+// What's left to test once the fact is known to hold, or none if it rules the conditions out.
+pub fn remaining(conditions: [Condition], fact: Condition) -> List<Condition>? {
+  var left = List<Condition>()
+  for condition in conditions {
+    match condition.given(fact) {
+      :met => {}
+      :unmet => return none
+      :depends(rest) => left.push(rest)
+    }
+  }
+
+  left
+}
+
 pub spec fn all_hold(conditions: [Condition], args: Args) -> Bool {
   every condition in conditions { condition.holds(args) }
 }

@@ -1,0 +1,54 @@
+import random
+import ./fixtures { meets, parse_policy, pigeonhole_policy, random_conditions, small_world_args }
+
+// The reach of the last rule before the default.
+fn reach_of_last(text: Str, effort: Size = default_effort) -> Reach {
+  policy = parse_policy(text)
+  at = policy.rules.size - 2
+  reach_past(policy.rules[..at], policy.rules[at].conditions, effort)
+}
+
+fn reach_of(rules: [Str]) -> Reach { reach_of_last(rules.join("\n") + "\ndefault kill") }
+
+test "a rule is hidden by a wider one, but not by a narrower one" {
+  expect reach_of(["log 1 if arg0 & 1 == 1", "allow 1 if arg0 == 3"]) == :unreachable
+  expect reach_of(["log 1 if arg0 == 3", "allow 1 if arg0 & 1 == 1"]) == :reachable
+}
+
+test "several rules can hide another between them" {
+  expect reach_of(["log 1 if arg2 == 7", "log 1 if arg2 != 7", "allow 1"]) == :unreachable
+  expect reach_of(["log 1 if arg2 == 7", "log 1 if arg3 != 7", "allow 1"]) == :reachable
+}
+
+test "a rule that contradicts itself is unreachable" {
+  expect reach_of(["allow 1 if arg0 == 1 and arg0 & 1 == 0"]) == :unreachable
+}
+
+test "wide comparisons that don't matter don't slow the search" {
+  var text = ""
+  for n in 0..600 {
+    text.add("log 1 if arg{n % 3} == {n} and arg{3 + n % 2} == {n}\n")
+  }
+
+  for n in 0..256 { text.add("log 1 if arg5 & 0xff == {n}\n") }
+  expect reach_of_last(text + "allow 1\ndefault kill") == :unreachable
+}
+
+test "a search that runs out of effort says so" {
+  expect reach_of_last(pigeonhole_policy(4)) == :unreachable
+  expect reach_of_last(pigeonhole_policy(4), effort: 100) == :undecided
+}
+
+test "the search agrees with trying all arguments" (seed: u64) {
+  var rng = random.new(seed), earlier = List<Rule>()
+  for line in 0..16 {
+    conditions = random_conditions(edit rng, rng.between(1, 3))
+    is_reachable = small_world_args().any(args => {
+      meets(conditions, args) and not earlier.any(rule => meets(rule.conditions, args))
+    })
+
+    expected: Reach = if is_reachable { :reachable } else { :unreachable }
+    expect reach_past(earlier, conditions, default_effort) == expected
+    earlier.push(Rule { line, first: 1, last: 1, conditions, verdict: :log })
+  }
+}
