@@ -22,6 +22,14 @@ pub fn meets(conditions: [Condition], args: Args) -> Bool {
   true
 }
 
+pub fn deciding_rule(policy: Policy, call: Call) -> Rule {
+  for rule in policy.rules {
+    if rule.first <= call.number <= rule.last and meets(rule.conditions, call.args) { return rule }
+  }
+
+  panic("the default matches every call")
+}
+
 // Random conditions use only bits 0, 1 and 63, of the first and last arguments.
 fn spread(three_bits: Int) -> u64 { u64(three_bits & 3) | (u64(three_bits >> 2) << 63) }
 
@@ -36,6 +44,37 @@ pub fn random_conditions(edit rng: random.Rng, count: Size) -> List<Condition> {
     arg: u8 = if rng.chance(0.6) { 0 } else { 5 }
     Condition { arg, mask, value: spread(rng.below(8)) & mask, is_equal: rng.chance(0.75) }
   })
+}
+
+// Rules start and end at these numbers, which include the edges of the bitmap and of a u32.
+const rule_edges: List<u32> = [0, 1, 2, 3, 63, 64, 1023, 1024, max_number - 1, max_number]
+
+// Those numbers, and both ends of each gap between them.
+pub const small_world_numbers: List<u32> = rule_edges + [4, 62, 65, 1022, 1025, max_number - 2]
+
+pub fn small_world_calls() -> List<Call> {
+  small_world_numbers.flat_map(number => small_world_args().map(args => Call { number, args }))
+}
+
+pub fn random_verdict(edit rng: random.Rng) -> Verdict {
+  verdicts: List<Verdict> = [:allow, :allow, :allow, :log, :errno(1), :errno(2), :trap, :kill]
+  verdicts[rng.below(verdicts.size)]
+}
+
+pub fn random_policy(edit rng: random.Rng) -> Policy {
+  var rules = List<Rule>()
+  line_count = rng.below(20)
+  for line in 0..line_count {
+    conditions = random_conditions(edit rng, if rng.chance(0.15) { 0 } else { rng.between(1, 3) })
+    verdict = random_verdict(edit rng)
+    for _ in 0..rng.between(1, 2) {
+      a = rule_edges[rng.below(rule_edges.size)]
+      b = if rng.chance(0.4) { a } else { rule_edges[rng.below(rule_edges.size)] }
+      rules.push(Rule { line, first: min(a, b), last: max(a, b), conditions, verdict })
+    }
+  }
+
+  Policy(rules, random_verdict(edit rng), line_count)
 }
 
 // Call 1 is allowed only if its arguments' bits put each pigeon in a hole of its own, with one hole
