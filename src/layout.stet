@@ -1,0 +1,124 @@
+// Turns each switch into a tree of comparisons in which its busiest arms come first. This is the
+// only place where the traffic sample has a say, and it only chooses which comparison to make next.
+import ./calls { Call }
+import ./graph { Graph, Node, Nodes }
+import ./plan { Plan }
+import ./switches { Arm, Field, Switch, Target }
+
+// How many of the sample's calls took each arm of each of a plan's switches.
+pub type Profile { hits: List<List<F64>> }
+
+pub fn Profile.new(plan: Plan) -> Profile {
+  Profile { hits: plan.switches.list.map(switch => List.filled(switch.arms.size, 0.0)) }
+}
+
+pub fn Profile.record(edit self, plan: Plan, call: Call, count: Int) {
+  var target = plan.root
+  while target is :step(position) {
+    switch = plan.switches.list[position]
+    arm = switch.arm_index(call)
+    @hits[position][arm] += F64(count)
+    target = switch.arms[arm].target
+  }
+}
+
+pub fn lay_out(plan: Plan, profile: Profile) -> Graph {
+  var nodes = Nodes(), entries = List<Target>()
+  for position, switch in plan.switches.list {
+    entries.push(add_tree(switch.field, weigh(switch, profile.hits[position], entries), edit nodes))
+  }
+
+  Graph(nodes, entry_of(plan.root, entries))
+}
+
+// `entries` has the node at which each switch begins.
+fn entry_of(target: Target, entries: [Target]) -> Target {
+  if target is :step(position) { entries[position] } else { target }
+}
+
+// An arm whose target is a node, and no longer a switch.
+data Choice { first: u64, last: u64, target: Target, weight: F64 }
+
+// This much more weight is spread evenly, so that calls that the sample missed stay near the top.
+const unseen_share = 1.0 / 16.0
+
+fn weigh(switch: Switch, hits: [F64], entries: [Target]) -> List<Choice> {
+  base = max(hits.sum(), 1.0) * unseen_share / F64(hits.size)
+  var choices = List<Choice>()
+  for at, arm in switch.arms {
+    Arm { first, last, target } = arm
+    choices.push(Choice { first, last, target: entry_of(target, entries), weight: base + hits[at] })
+  }
+
+  choices
+}
+
+// Adds comparisons that choose the target for any value that's in one of the choices.
+fn add_tree(field: Field, choices: [Choice], edit nodes: Nodes) -> Target {
+  require not choices.is_empty()
+
+  if choices is [only] { return only.target }
+  if value_to_pick_out(choices) is some(at) {
+    no = add_tree(field, without(choices, at), edit nodes)
+    Choice { first, target, .. } = choices[at]
+    return nodes.add(Node { field, relation: :equal, value: first, yes: target, no })
+  }
+
+  split = balanced_split(choices)
+  no = add_tree(field, choices[split..], edit nodes)
+  yes = add_tree(field, choices[..split], edit nodes)
+  nodes.add(Node { field, relation: :at_most, value: choices[split - 1].last, yes, no })
+}
+
+// In an optimal search tree, a value with 4/9 of the weight is always tested for at once, and one
+// with under 1/4 never is.
+const dominant_share = 0.4
+
+// A choice of just one value, if a test for that value is better than a split.
+fn value_to_pick_out(choices: [Choice]) -> Size? {
+  total = choices.sum(choice => choice.weight)
+  var heaviest = 0
+  for at, choice in choices {
+    if choice.weight > choices[heaviest].weight { heaviest = at }
+  }
+
+  top = choices[heaviest]
+  if top.first == top.last and top.weight >= total * dominant_share { return heaviest }
+
+  // A value inside a range takes one test, where splitting takes two. That wins for a single value,
+  // and for two unless a split would settle most of the traffic at once.
+  if choices.size > 5 or (choices.size > 3 and top.weight > total / 2.0) { return none }
+  for at in 1..choices.size - 1 {
+    is_single = choices[at].first == choices[at].last
+    if is_single and choices[at - 1].target == choices[at + 1].target { return at }
+  }
+
+  none
+}
+
+// Once a value has been ruled out, the choices on either side of it may join up.
+fn without(choices: [Choice], at: Size) -> List<Choice> {
+  var rest = copy choices
+  _ = rest.remove(at)
+  if 0 < at < rest.size and rest[at - 1].target == rest[at].target {
+    after = rest.remove(at)
+    rest[at - 1].last = after.last
+    rest[at - 1].weight += after.weight
+  }
+
+  rest
+}
+
+// How many choices to put on the lower side, for the two sides' weights to be closest.
+fn balanced_split(choices: [Choice]) -> Size {
+  require choices.size >= 2
+
+  half = choices.sum(choice => choice.weight) / 2.0
+  var split = 1, below = choices[0].weight
+  while split < choices.size - 1 and below + choices[split].weight / 2.0 < half {
+    below += choices[split].weight
+    split += 1
+  }
+
+  split
+}

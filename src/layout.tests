@@ -1,0 +1,75 @@
+import random
+import ./fixtures { deciding_rule, parse_policy, random_policy, small_world_calls }
+import ./rules { Policy }
+
+fn graph_for(policy: Policy, sample: [(Call, Int)]) -> Graph {
+  plan = Plan(policy)
+  var profile = Profile(plan)
+  for (call, count) in sample { profile.record(plan, call, count) }
+  lay_out(plan, profile)
+}
+
+test "the graph agrees with the rules, whatever the sample" (seed: u64) {
+  var rng = random.new(seed)
+  policy = random_policy(edit rng)
+  calls = small_world_calls()
+  sample = List.filled_by(rng.below(12), _ => (calls[rng.below(calls.size)], 1 << rng.below(63)))
+  graph = graph_for(policy, sample)
+  depth = graph.depth()
+  for call in calls {
+    decision = graph.decide(call)
+    expect decision.verdict == deciding_rule(policy, call).verdict
+    expect decision.comparisons <= depth
+  }
+}
+
+// Gives each of the calls from 0 to 255 a verdict of its own.
+fn distinct_calls() -> Policy {
+  parse_policy(List.filled_by(256, n => "errno {n + 1} {n}\n").join("") + "default kill")
+}
+
+test "with no sample, the graph is a balanced search" {
+  graph = graph_for(distinct_calls(), [])
+  expect graph.nodes.size == 256 and graph.depth() == 9
+}
+
+test "the commonest call takes one comparison, and the next takes two" (a: u8, b: u8) {
+  first = Call { number: a }
+  second = Call { number: b }
+  graph = graph_for(distinct_calls(), [(second, 300), (first, 700)])
+  expect graph.decide(first).comparisons == 1
+  expect a == b or graph.decide(second).comparisons == 2
+}
+
+test "the commonest argument comes first too" (request: u8) {
+  rules = List.filled_by(256, n => "errno {n + 1} any if arg1 == {n}\n").join("")
+  call = Call { number: 16, args: [0, request, 0, 0, 0, 0] }
+  graph = graph_for(parse_policy(rules + "default kill"), [(call, 5)])
+  expect graph.decide(call).comparisons == 1
+}
+
+test "a lopsided sample leaves no call far from the top" {
+  graph = graph_for(distinct_calls(), List.filled_by(63, n => (Call { number: u32(n) }, 1 << n)))
+  expect graph.depth() <= 14
+}
+
+// No tree of yes-or-no questions can beat the entropy.
+test "the average is within two comparisons of the sample's entropy" (seed: u64) {
+  var rng = random.new(seed)
+  sample = List.filled_by(256, n => (Call { number: u32(n) }, 1 + 1_000_000 / rng.between(1, 999)))
+  graph = graph_for(distinct_calls(), sample)
+  total = F64(sample.sum(((_, count)) => count))
+  var entropy = 0.0, average = 0.0
+  for (call, count) in sample {
+    share = F64(count) / total
+    entropy -= share * share.log2()
+    average += share * F64(graph.decide(call).comparisons)
+  }
+
+  expect average <= entropy + 2.0
+}
+
+test "a lone call number takes one node, and two take two" {
+  expect graph_for(parse_policy("allow 7\ndefault kill"), []).nodes.size == 1
+  expect graph_for(parse_policy("allow 7 20\ndefault kill"), []).nodes.size == 2
+}
