@@ -3,7 +3,7 @@
 //
 // The call numbers are cut into pieces within which the same rules apply. One switch chooses the
 // piece, and the piece's reachable rules become switches on the arguments.
-import ./calls { ArgIndex, max_number }
+import ./calls { ArgIndex, Call, max_number }
 import ./reach { Reach, default_effort, reach_past }
 import ./rules { Condition, Policy, Rule, remaining }
 import ./switches { Arm, Case, Switch, Switches, Target, add_arm }
@@ -21,6 +21,14 @@ pub fn Plan.new(policy: Policy, effort: Size = default_effort) -> Plan {
 }
 
 pub fn Plan.reach_of(self, line: Int) -> Reach { @lines.get(line) else :unreachable }
+
+// Whether the calls with this number are allowed without a look at their arguments.
+pub fn Plan.always_allows(self, number: u32) -> Bool {
+  :step(position) = @root else return @root == :verdict(:allow)
+  switch = @switches.list[position]
+  switch.field is :number
+    and switch.arms[switch.arm_index(Call { number })].target == :verdict(:allow)
+}
 
 // Adds the arms for the calls numbered `first` to `last`.
 fn add_pieces(

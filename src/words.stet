@@ -1,5 +1,6 @@
 // What the formats of policies, samples and traces have in common: lines of words, numbers, and
 // comments that run from a # to the end of the line.
+import ./calls { Call, arg_count }
 
 pub data SyntaxError { message: Text }
 
@@ -46,6 +47,18 @@ pub fn Words.number(edit self, what: Str) -> u64 {
   number = parse_number(@peek()) else fail @expected(what)
   @advance()
   number
+}
+
+// Reads a call's number, and as many arguments as follow it. Those that are left out are 0.
+pub fn Words.call(edit self) -> Call {
+  var call = Call { number: parse_call_number(@peek()) else fail @expected("a call number") }
+  @advance()
+  for arg in 0..arg_count {
+    if @is_done() or @peek()[0] == 'x' { break }
+    call.args[arg] = @number("an argument")
+  }
+
+  call
 }
 
 // Reads a decimal number, or one that begins with 0x, 0o or 0b. A number such as 0644 is refused,
