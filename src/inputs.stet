@@ -1,0 +1,31 @@
+// Reads the files that the commands are given, and says where any mistake is.
+import io
+import ./policy_file { PolicyReader }
+import ./rules { Policy }
+import ./sample { Seen, parse_seen }
+import ./words { SyntaxError }
+
+pub data BadInput { message: Text }
+
+// Passes `handle` each line and its number.
+pub fn each_line<E>(path: Path, handle: fn(Int, [u8]) fails SyntaxError | E) {
+  var line = 0
+  io.reader(path).each_line(text => {
+    line += 1
+    handle(line, text)
+  }) catch SyntaxError(e) {
+    fail BadInput { message: "{path}:{line}: {e.message}" }
+  }
+}
+
+pub fn read_policy(path: Path) -> Policy {
+  var reader = PolicyReader()
+  each_line(path, (line, text) => reader.add_line(line, text))
+  reader.finish() else fail BadInput { message: "{path}: the policy has no default" }
+}
+
+pub fn read_sample(path: Path) -> List<Seen> {
+  var sample = List<Seen>()
+  each_line(path, (_, text) => if parse_seen(text) is some(seen) { sample.push(seen) })
+  sample
+}
