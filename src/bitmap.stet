@@ -8,6 +8,8 @@ pub type Bitmap { words: [u64; word_count] = [0; word_count] }
 
 pub fn Bitmap.new() -> Bitmap { Bitmap {} }
 
+pub fn Bitmap.full() -> Bitmap { Bitmap { words: [u64.max_value(); word_count] } }
+
 pub fn Bitmap.has(self, number: u32) -> Bool {
   number < bitmap_size and (@words[number / 64] >> (number % 64)) & 1 == 1
 }
@@ -16,6 +18,10 @@ pub fn Bitmap.add(edit self, number: u32) {
   require number < bitmap_size
 
   @words[number / 64] |= u64(1) << (number % 64)
+}
+
+pub fn Bitmap.intersect(edit self, other: Bitmap) {
+  for at in 0..word_count { @words[at] &= other.words[at] }
 }
 
 pub fn Bitmap.count(self) -> Int { @words.sum(word => word.count_ones()) }

@@ -1,0 +1,98 @@
+import random
+import ./calls { Verdict }
+import ./fixtures { deciding_rule, parse_policy, random_policy, small_world_calls }
+import ./rules { Policy }
+
+fn Kernel.attach_text(edit self, pid: Pid, policy: Str) {
+  filter = @load(Filter(parse_policy(policy), []))
+  @attach(pid, filter)
+}
+
+const mildest_first: List<Verdict> = [:allow, :log, :errno(5), :trap, :kill]
+
+test "the stricter of two verdicts wins, in either order" {
+  a = each(0..5)
+  b = each(0..5)
+  var kernel = Kernel()
+  pid = kernel.start()
+  kernel.attach_text(pid, "default {mildest_first[a]}")
+  kernel.attach_text(pid, "default {mildest_first[b]}")
+  expect kernel.call(pid, Call { number: 1 }).verdict == mildest_first[max(a, b)]
+  expect kernel.is_running(pid) == (max(a, b) < 4)
+}
+
+test "a child can't allow what its parent refuses, or change the errno" {
+  var kernel = Kernel()
+  parent = kernel.start()
+  kernel.attach_text(parent, "errno 1 7\ndefault allow")
+  child = kernel.fork(parent)
+  kernel.exit(parent)
+  kernel.attach_text(child, each("default allow", "default errno 2"))
+  expect kernel.call(child, Call { number: 7 }).verdict == :errno(1)
+}
+
+test "a filter that's attached after a fork stays with that process" {
+  var kernel = Kernel()
+  parent = kernel.start()
+  child = kernel.fork(parent)
+  (strict, free) = each((parent, child), (child, parent))
+  kernel.attach_text(strict, "default trap")
+  expect kernel.call(strict, Call { number: 7 }).verdict == :trap
+  expect kernel.call(free, Call { number: 7 }).verdict == :allow
+}
+
+test "comparisons add up over the filters whose bitmaps lack the call" {
+  var kernel = Kernel()
+  pid = kernel.start()
+  for policy in ["log 7\ndefault allow", "log 8\ndefault allow", "trap 7\ndefault allow"] {
+    kernel.attach_text(pid, policy)
+  }
+
+  expect kernel.call(pid, Call { number: 6 }).comparisons == 0
+  expect kernel.call(pid, Call { number: 7 }).comparisons == 2
+  expect kernel.call(pid, Call { number: 8 }).comparisons == 1
+}
+
+// Reads each policy in order, and then looks for each kind of verdict in turn.
+fn plain_verdict(policies: [Policy], call: Call) -> Verdict {
+  verdicts = policies.map(policy => deciding_rule(policy, call).verdict)
+  if verdicts.has(:kill) { return :kill }
+  if verdicts.has(:trap) { return :trap }
+  for verdict in verdicts {
+    if verdict is :errno(_) { return verdict }
+  }
+
+  if verdicts.has(:log) { :log } else { :allow }
+}
+
+test "a family of processes agrees with a model that keeps lists of policies" (seed: u64) {
+  var rng = random.new(seed), kernel = Kernel(), living = List<(Pid, List<Policy>)>()
+  calls = small_world_calls()
+  policies = List.filled_by(4, _ => random_policy(edit rng))
+  filters = policies.map(policy => kernel.load(Filter(policy, [], has_bitmap: rng.chance(0.8))))
+  for _ in 0..300 {
+    if living.is_empty() or rng.chance(0.02) { living.push((kernel.start(), [])) }
+    at = rng.below(living.size)
+    (pid, attached) = copy living[at]
+    match rng.below(12) {
+      0 | 1 => living.push((kernel.fork(pid), attached))
+      2 | 3 => {
+        which = rng.below(4)
+        kernel.attach(pid, filters[which])
+        living[at].1.push(policies[which])
+      }
+      4 => {
+        kernel.exit(pid)
+        _ = living.remove(at)
+      }
+      else => {
+        call = calls[rng.below(calls.size)]
+        expected = plain_verdict(attached, call)
+        expect kernel.call(pid, call).verdict == expected
+        if expected is :kill { _ = living.remove(at) }
+      }
+    }
+
+    expect kernel.processes.count(process => process.state is :running) == living.size
+  }
+}
