@@ -3,17 +3,17 @@ import io
 import ./policy_file { PolicyReader }
 import ./rules { Policy }
 import ./sample { Seen, parse_seen }
-import ./words { SyntaxError }
+import ./words { LineError }
 
 pub data BadInput { message: Text }
 
 // Passes `handle` each line and its number.
-pub fn each_line<E>(path: Path, handle: fn(Int, [u8]) fails SyntaxError | E) {
+pub fn each_line<E>(path: Path, handle: fn(Int, [u8]) fails LineError | E) {
   var line = 0
   io.reader(path).each_line(text => {
     line += 1
     handle(line, text)
-  }) catch SyntaxError(e) {
+  }) catch LineError(e) {
     fail BadInput { message: "{path}:{line}: {e.message}" }
   }
 }
@@ -28,4 +28,11 @@ pub fn read_sample(path: Path) -> List<Seen> {
   var sample = List<Seen>()
   each_line(path, (_, text) => if parse_seen(text) is some(seen) { sample.push(seen) })
   sample
+}
+
+// Reads NAME.policy, and NAME.sample if there is one.
+pub fn read_named(folder: Path, name: Str) -> (Policy, List<Seen>) {
+  policy = read_policy("{folder}/{name}.policy")
+  sample = read_sample("{folder}/{name}.sample") catch io.Error { reason: :missing, .. } { [] }
+  (policy, sample)
 }

@@ -1,10 +1,12 @@
 import cli
 import io
 import system
+import ./events { parse_event }
 import ./filter { Filter }
-import ./inputs { BadInput, read_policy, read_sample }
+import ./inputs { BadInput, each_line, read_named, read_policy, read_sample }
 import ./report
 import ./sample { Seen }
+import ./simulation { Simulation }
 
 // Builds system call filters, and enforces them on simulated processes.
 data Options {
@@ -14,6 +16,7 @@ data Options {
 
 type Command =
   | build(Build)  // build a policy's graph, and report on it
+  | run(Run)      // play a trace of processes under their filters
 
 data Build {
   policy: cli.File,
@@ -21,14 +24,21 @@ data Build {
   graph: Bool,        // list the graph's nodes
 }
 
+data Run {
+  policies: cli.File,  // the folder that has NAME.policy, and perhaps NAME.sample
+  trace: cli.File,
+}
+
 Options is cli.Cli { command as "COMMAND" }
 Build is cli.Cli { policy as "POLICY", sample as "SAMPLE" }
+Run is cli.Cli { policies as "POLICIES", trace as "TRACE" }
 
 fn main() -> u8 {
   options = cli.read<Options>("sysfilter") catch e { return cli.report(e) }
   {
     match options.command {
       :build(files) => build(files, not options.no_bitmap)
+      :run(files) => run(files, not options.no_bitmap)
     }
   } catch e {
     message: Text = match e {
@@ -52,4 +62,23 @@ fn build(options: Build, has_bitmap: Bool) {
   if options.sample is not none { sections.push(report.describe_sample(filter, sample)) }
   if options.graph { sections.push(report.describe_graph(filter.graph)) }
   io.with_stdout(add => add(sections.join("\n")))
+}
+
+fn run(options: Run, has_bitmap: Bool) {
+  var simulation = Simulation()
+  io.with_stdout(add => {
+    each_line(options.trace.path(), (line, text) => {
+      event = parse_event(text) else return
+      verdict = simulation.play(event, name => {
+        (policy, sample) = read_named(options.policies.path(), name)
+        Filter(policy, sample, has_bitmap)
+      }) else return
+
+      if verdict is not :allow and event.action is :call(call) {
+        add("line {line}: {event.process}: call {call.number}: {verdict}\n")
+      }
+    })
+
+    add(simulation.summary())
+  })
 }

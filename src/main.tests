@@ -92,3 +92,82 @@ test "a mistake is reported with its place" with scenarios {
     expect run_command("build absent") == refused("absent: no such file or folder")
   })
 }
+
+test "run enforces inherited filters, and skips what a killed process would have done"
+    with scenarios {
+  with_tool(() => {
+    write_file("worker.policy", "errno 1 1 9\nlog 0\ndefault allow")
+    write_file(
+      "t",
+      """
+        start web
+        call web 59
+        attach web web
+        fork web worker
+        attach worker worker
+        attach worker web
+        call worker 0
+        call worker 1
+        call web 1
+        call worker 9 0 0 7
+        call worker 59
+        fork worker ghost
+        attach ghost worker
+        call ghost 0
+        call worker 0
+        exit worker
+        exit web
+        """,
+    )
+    expect run_command("run . t") == printed("""
+      line 7: worker: call 0: log
+      line 8: worker: call 1: errno 1
+      line 10: worker: call 9: errno 13
+      line 11: worker: call 59: kill
+      process  state      filters  calls  refused  skipped  comparisons
+      web      exited           1      2        0        0         0.00
+      worker   killed           2      4        3        1         2.75
+      ghost    never ran        -      0        0        1            -
+      calls: 6, refused: 3, comparisons per call: 1.83
+      """)
+  })
+}
+
+test "run shapes each graph by the policy's sample" with scenarios {
+  with_tool(() => {
+    write_file("p.policy", "log 10 20 30 40 50 60\ndefault kill")
+    write_file("t", "start a\nattach a p\ncall a 60")
+    expect not run_command("run . t").stdout.ends_with("comparisons per call: 1.00\n")
+    write_file("p.sample", "60")
+    expect run_command("run . t").stdout.ends_with("comparisons per call: 1.00\n")
+  })
+}
+
+fn run_trace(trace: Str) -> CommandResult {
+  write_file("t", trace)
+  run_command("run . t")
+}
+
+test "a trace that makes no sense is refused" with scenarios {
+  with_tool(() => {
+    expect run_trace("call a 1") == refused("t:1: there's no process named a")
+    expect run_trace("start a\nattach a web\nstart a")
+      == refused("t:3: there's already a process named a")
+    expect run_trace("start a\nstart b\nfork a b")
+      == refused("t:3: there's already a process named b")
+    expect run_trace("start a\nexit a\ncall a 1") == refused("t:3: a has already exited")
+    expect run_trace("start a\nattach a lost") == refused("./lost.policy: no such file or folder")
+
+    // A mistake in a policy or a sample is placed in that file, and not in the trace.
+    write_file("web.sample", "1\nx")
+    expect run_trace("start a\nattach a web")
+      == refused(`./web.sample:2: expected a call number, but found "x"`)
+  })
+}
+
+test "refusals before a mistake in the trace are still printed" with scenarios {
+  with_tool(() => {
+    result = run_trace("start a\nattach a web\ncall a 59\nstop a")
+    expect result.exit_code == 2 and result.stdout == "line 3: a: call 59: kill\n"
+  })
+}

@@ -4,7 +4,7 @@
 //   default VERDICT
 import ./calls { ArgIndex, Errno, Verdict, all_bits, max_number }
 import ./rules { Condition, Policy, Rule }
-import ./words { SyntaxError, Words, parse_call_number }
+import ./words { LineError, Words, parse_call_number }
 
 pub type PolicyReader { rules: List<Rule> = [], fallback: (Verdict, Int)? = none }
 
@@ -16,7 +16,7 @@ pub fn PolicyReader.add_line(edit self, line: Int, text: [u8]) {
 
   if words.eat("default") {
     if @fallback is some((_, earlier)) {
-      fail SyntaxError { message: "there's already a default, on line {earlier}" }
+      fail LineError { message: "there's already a default, on line {earlier}" }
     }
 
     @fallback = (read_verdict(edit words), line)
@@ -88,9 +88,9 @@ fn read_condition(edit words: Words) -> Condition {
   value = words.number("a value")
 
   // With either of these the argument would make no difference, which can't be what was meant.
-  if mask == 0 { fail SyntaxError { message: "the mask has no bits" } }
+  if mask == 0 { fail LineError { message: "the mask has no bits" } }
   if value & mask != value {
-    fail SyntaxError { message: "the value has bits outside the mask" }
+    fail LineError { message: "the value has bits outside the mask" }
   }
 
   Condition { arg, mask, value, is_equal }

@@ -2,7 +2,8 @@
 // comments that run from a # to the end of the line.
 import ./calls { Call, arg_count }
 
-pub data SyntaxError { message: Text }
+// What is wrong with a line. The code that reads the file adds its name and the line's number.
+pub data LineError { message: Text }
 
 // The words of one line, which are read from left to right.
 pub type Words { line: [u8], start: Size = 0, end: Size = 0 } where start <= end <= line.size
@@ -34,9 +35,9 @@ pub fn Words.eat(edit self, word: Str) -> Bool {
   is_next
 }
 
-pub fn Words.expected(self, what: Str) -> SyntaxError {
+pub fn Words.expected(self, what: Str) -> LineError {
   found = if @is_done() { "the end of the line" } else { "\"{@peek().utf8_lossy()}\"" }
-  SyntaxError { message: "expected {what}, but found {found}" }
+  LineError { message: "expected {what}, but found {found}" }
 }
 
 pub fn Words.finish(self) {
