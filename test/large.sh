@@ -1,0 +1,34 @@
+#!/bin/sh
+# Runs the built program on inputs that are far larger than a real service's.
+set -e
+
+# 100,000 rules on separate calls, and a million calls, of which a fifth are refused.
+awk 'BEGIN { for (n = 0; n < 100000; n++) print "errno 1", n * 3, "if arg0 & 7 ==", n % 5
+             print "default allow" }' > wide.policy
+awk 'BEGIN { for (n = 0; n < 1000000; n++) print n % 100000 * 3, 2 }' > wide.sample
+"$PROGRAM" build wide.policy wide.sample > out
+grep -q '^calls: 1000000, refused: 200000,' out
+
+# 5,000 values of one argument are searched, and not tried in turn. The last rule repeats the first.
+awk 'BEGIN { for (n = 0; n <= 5000; n++) print "allow 16 if arg1 ==", n % 5000 * 7919
+             print "default kill" }' > ioctl.policy
+"$PROGRAM" build ioctl.policy > out
+grep -q 'at most 1[0-9] comparisons deep' out
+[ "$(grep unreachable out)" = 'line 5001 is unreachable' ]
+
+# One rule with 10,000 conditions doesn't overflow the stack.
+awk 'BEGIN { printf "allow 1 if arg0 != 0"; for (n = 1; n < 10000; n++) printf " and arg0 != %d", n
+             print "\ndefault kill" }' > long.policy
+printf '1 9999\n1 10000 x2\n' > long.sample
+"$PROGRAM" build long.policy long.sample > out
+grep -q '^calls: 3, refused: 1,' out
+
+# A filter still holds after 100,000 generations, each of which attaches one that allows everything.
+echo 'default allow' > open.policy
+awk 'BEGIN { print "start p0\nattach p0 ioctl"
+             for (n = 1; n <= 100000; n++) print "fork p" n - 1, "p" n "\nattach p" n, "open"
+             for (n = 0; n < 1000000; n++) print "call p100000 16 0", n % 5000 * 7919
+             print "call p100000 16 0 1" }' > family.trace
+"$PROGRAM" run . family.trace > out
+grep -qx 'line 1200003: p100000: call 16: kill' out
+grep -q '^calls: 1000001, refused: 1,' out
