@@ -2,7 +2,8 @@
 //
 // Several rules can hide another between them, so this is a satisfiability problem, and the search
 // is DPLL: suppose a fact, simplify, and if that leads nowhere, suppose the opposite.
-import ./rules { Condition, Rule, remaining, rules_out }
+import ./calls { Args }
+import ./rules { Condition, Rule, all_hold, remaining, rules_out }
 
 pub type Reach = reachable | unreachable | undecided
 
@@ -13,11 +14,34 @@ pub const default_effort = 5_000_000
 // The arguments that we're looking for mustn't meet all of these conditions.
 type Obstacle = List<Condition>
 
+spec fn is_blocked(obstacles: [Obstacle], args: Args) -> Bool {
+  any obstacle in obstacles { all_hold(obstacle, args) }
+}
+
+pub spec fn is_caught(rules: [Rule], args: Args) -> Bool {
+  any rule in rules { all_hold(rule.conditions, args) }
+}
+
 // This looks only at arguments, so the rules should all apply to the same call number.
 pub fn reach_past(earlier: [Rule], conditions: [Condition], effort: Size) -> Reach {
+  claim every args: Args {
+    if result is :unreachable and all_hold(conditions, args) { is_caught(earlier, args) }
+  }
+
   var obstacles = List<Obstacle>()
-  for condition in conditions { obstacles.push([condition.negated()]) }
+  for condition in conditions {
+    invariant every args: Args {
+      if all_hold(conditions, args) { not is_blocked(obstacles, args) }
+    }
+
+    obstacles.push([condition.negated()])
+  }
+
   for rule in earlier {
+    invariant every args: Args {
+      if all_hold(conditions, args) and is_blocked(obstacles, args) { is_caught(earlier, args) }
+    }
+
     if not conditions.any(fact => rules_out(fact, rule.conditions)) {
       obstacles.push(rule.conditions)
     }
@@ -29,7 +53,15 @@ pub fn reach_past(earlier: [Rule], conditions: [Condition], effort: Size) -> Rea
 
 // Each level of recursion settles at least one of the arguments' 384 bits.
 fn search(take obstacles: List<Obstacle>, edit effort_left: Int) -> Reach {
+  claim if result is :unreachable {
+    every args: Args { is_blocked(old obstacles, args) }
+  }
+
   loop {
+    invariant every args: Args {
+      if is_blocked(obstacles, args) { is_blocked(old obstacles, args) }
+    }
+
     tightest = obstacles.min_by(looseness) else return :reachable
     if tightest.is_empty() { return :unreachable }
     if effort_left <= 0 { return :undecided }
@@ -72,8 +104,16 @@ fn equality_to_try(obstacle: Obstacle) -> Condition {
 }
 
 fn suppose(obstacles: [Obstacle], fact: Condition) -> List<Obstacle> {
+  claim every args: Args {
+    if fact.holds(args) and is_blocked(result, args) { is_blocked(obstacles, args) }
+  }
+
   var left = List<Obstacle>()
   for obstacle in obstacles {
+    invariant every args: Args {
+      if fact.holds(args) and is_blocked(left, args) { is_blocked(obstacles, args) }
+    }
+
     rest = remaining(obstacle, fact) else continue
     if rest.is_empty() { return [rest] }
     left.push(rest)

@@ -9,6 +9,8 @@ pub fn Condition.holds(self, args: Args) -> Bool { (args[@arg] & @mask == @value
 
 // One bit that isn't 0 is 1, so the opposite of an equality on one bit is another equality.
 pub fn Condition.negated(self) -> Condition {
+  claim every args: Args { result.holds(args) == not @holds(args) }
+
   if @is_equal and @mask.is_power_of_two() { return Condition { ..self, value: @value ^ @mask } }
   Condition { ..self, is_equal: not @is_equal }
 }
@@ -17,6 +19,16 @@ type Outcome = met | unmet | depends(Condition)
 
 // What's left of this condition once the fact is known to hold.
 fn Condition.given(self, fact: Condition) -> Outcome {
+  claim every args: Args {
+    if fact.holds(args) {
+      @holds(args) == match result {
+        :met => true
+        :unmet => false
+        :depends(rest) => rest.holds(args)
+      }
+    }
+  }
+
   if @arg != fact.arg { return :depends(self) }
   when_equal: Outcome = if @is_equal { :met } else { :unmet }
   when_different: Outcome = if @is_equal { :unmet } else { :met }
@@ -34,13 +46,27 @@ fn Condition.given(self, fact: Condition) -> Outcome {
 
 // Whether the fact plainly makes one of the conditions false.
 pub fn rules_out(fact: Condition, conditions: [Condition]) -> Bool {
+  claim every args: Args {
+    if result and fact.holds(args) { not all_hold(conditions, args) }
+  }
+
   conditions.any(condition => condition.given(fact) is :unmet)
 }
 
 // What's left to test once the fact is known to hold, or none if it rules the conditions out.
 pub fn remaining(conditions: [Condition], fact: Condition) -> List<Condition>? {
+  claim every args: Args {
+    if fact.holds(args) {
+      all_hold(conditions, args) == (result is some(left) and all_hold(left, args))
+    }
+  }
+
   var left = List<Condition>()
-  for condition in conditions {
+  for at, condition in conditions {
+    invariant every args: Args {
+      if fact.holds(args) { all_hold(conditions[..at], args) == all_hold(left, args) }
+    }
+
     match condition.given(fact) {
       :met => {}
       :unmet => return none
