@@ -3,10 +3,13 @@
 //
 // The call numbers are cut into pieces within which the same rules apply. One switch chooses the
 // piece, and the piece's reachable rules become switches on the arguments.
-import ./calls { ArgIndex, Call, max_number }
+part proofs/plan
+
+import ./calls { ArgIndex, Args, Call, Verdict, max_number }
 import ./reach { Reach, default_effort, reach_past }
-import ./rules { Condition, Policy, Rule, remaining }
+import ./rules { Condition, Policy, Rule, all_hold, first_match, first_met, remaining }
 import ./switches { Arm, Case, Switch, Switches, Target, add_arm }
+import ./switches { arms_rise, cases_rise_within, keeps_outcomes, outcome, target_for }
 
 // Has an entry for each line that isn't unreachable.
 type LineReach = Map<Int, Reach>
@@ -14,13 +17,30 @@ type LineReach = Map<Int, Reach>
 pub type Plan { pub readonly switches: Switches, pub readonly root: Target, lines: LineReach }
 
 pub fn Plan.new(policy: Policy, effort: Size = default_effort) -> Plan {
+  claim every call: Call {
+    first_match(policy.rules, call) is some(rule)
+      and result.verdict_for(call) == rule.verdict
+      and result.reach_of(rule.line) is not :unreachable
+  }
+
   var switches = Switches(), arms = List<Arm>(), lines = LineReach()
   add_pieces(policy.rules, 0, max_number, effort, edit switches, edit arms, edit lines)
   root = switches.add(Switch { field: :number, arms })
   Plan { switches, root, lines }
 }
 
+pub spec fn Plan.verdict_for(self, call: Call) -> Verdict? { outcome(@switches.list, @root, call) }
+
 pub fn Plan.reach_of(self, line: Int) -> Reach { @lines.get(line) else :unreachable }
+
+spec fn is_live(lines: LineReach, line: Int) -> Bool {
+  lines.get(line) is some(reach) and reach is not :unreachable
+}
+
+// The verdict that a call reaches from a switch on its number that has these arms.
+spec fn outcome_by_number(switches: [Switch], arms: [Arm], call: Call) -> Verdict? {
+  outcome(switches, try target_for(arms, call.number), call)
+}
 
 // Whether the calls with this number are allowed without a look at their arguments.
 pub fn Plan.always_allows(self, number: u32) -> Bool {
@@ -40,6 +60,25 @@ fn add_pieces(
   edit arms: List<Arm>,
   edit lines: LineReach,
 ) {
+  proved require first <= last and arms_rise(arms) and every arm in arms { arm.last < first }
+  claim arms_rise(arms) and every arm in arms { arm.last <= last }
+  claim every call: Call {
+    if first <= call.number <= last and first_match(candidates, call) is some(rule) {
+      outcome_by_number(switches.list, arms, call) == rule.verdict and is_live(lines, rule.line)
+    }
+  }
+
+  // What's been done for the lower numbers stays done.
+  claim every line: Int {
+    if is_live(old lines, line) { is_live(lines, line) }
+  }
+
+  claim every call: Call {
+    if outcome_by_number(old switches.list, old arms, call) is some(verdict) {
+      outcome_by_number(switches.list, arms, call) == verdict
+    }
+  }
+
   rules = rules_within(candidates, first, last)
   if middle_boundary(rules, first, last) is some(boundary) {
     add_pieces(rules, first, boundary - 1, effort, edit switches, edit arms, edit lines)
@@ -51,16 +90,37 @@ fn add_pieces(
   live = live_rules(rules, effort, edit lines)
   final = live.last() else panic("a policy has a rule for every call")
   target = add_rules(live[..live.size - 1], :verdict(final.verdict), edit switches)
+  prove every call: Call {
+    if first <= call.number <= last { first_match(rules, call) == first_met(rules, call.args) }
+  } by {
+    numbers_are_irrelevant(rules, call)
+  }
+
   add_arm(edit arms, Arm { first, last, target })
 }
 
 // The rules that apply to any of these numbers, up to one that settles them all.
 fn rules_within(rules: [Rule], first: u32, last: u32) -> List<Rule> {
+  claim every rule in result { rule.first <= last and first <= rule.last }
+  claim every call: Call {
+    if first <= call.number <= last { first_match(result, call) == first_match(rules, call) }
+  }
+
   var within = List<Rule>()
-  for rule in rules {
+  for at, rule in rules {
+    invariant every each in within { each.first <= last and first <= each.last }
+    invariant every call: Call {
+      if first <= call.number <= last {
+        first_match(within, call) == first_match(rules[..at], call)
+      }
+    }
+
     if rule.last < first or last < rule.first { continue }
     within.push(rule)
-    if rule.first <= first and last <= rule.last and rule.conditions.is_empty() { break }
+    if rule.first <= first and last <= rule.last and rule.conditions.is_empty() {
+      proof later_rules_come_second(rules, at + 1)
+      break
+    }
   }
 
   within
@@ -69,6 +129,14 @@ fn rules_within(rules: [Rule], first: u32, last: u32) -> List<Rule> {
 // The median of the numbers at which a rule starts or stops applying, or none if all apply
 // throughout.
 fn middle_boundary(rules: [Rule], first: u32, last: u32) -> u32? {
+  claim if result is some(boundary) {
+    first < boundary <= last
+  } else {
+    every rule in rules {
+      not first < rule.first <= last and not first <= rule.last < last
+    }
+  }
+
   var boundaries = List<u32>()
   for rule in rules {
     if first < rule.first <= last { boundaries.push(rule.first) }
@@ -81,29 +149,67 @@ fn middle_boundary(rules: [Rule], first: u32, last: u32) -> u32? {
 
 // Leaves out the rules that are known to be hidden, and records the lines of the others.
 fn live_rules(rules: [Rule], effort: Size, edit lines: LineReach) -> List<Rule> {
+  claim every args: Args { first_met(result, args) == first_met(rules, args) }
+  claim every rule in result { is_live(lines, rule.line) }
+  claim every line: Int {
+    if is_live(old lines, line) { is_live(lines, line) }
+  }
+
   var live = List<Rule>()
-  for rule in rules {
+  for at, rule in rules {
+    invariant every args: Args { first_met(live, args) == first_met(rules[..at], args) }
+    invariant every each in live { is_live(lines, each.line) }
+    invariant every line: Int {
+      if is_live(old lines, line) { is_live(lines, line) }
+    }
+
     reach = reach_past(live, rule.conditions, effort)
     if reach is :unreachable { continue }
     live.push(rule)
-    if reach is :reachable or not lines.has(rule.line) { lines[rule.line] = reach }
+    if lines.get(rule.line) != :reachable { lines[rule.line] = reach }
   }
 
   live
+}
+
+// Whether going to `target` now is like trying the rules, and then going to `otherwise` before.
+spec fn acts_as(
+  now: [Switch],
+  target: Target,
+  rules: [Rule],
+  before: [Switch],
+  otherwise: Target,
+  call: Call,
+) -> Bool {
+  if outcome(before, otherwise, call) is some(fallback) {
+    outcome(now, target, call) == (first_met(rules, call.args)?.verdict else fallback)
+  }
 }
 
 // Adds switches on the arguments, which lead to `otherwise` if no rule matches. It works from the
 // last rule back, so that all the ways to miss a rule share the switches for the rules after it.
 // That keeps the graph's size in proportion to the number of conditions.
 fn add_rules(rules: [Rule], otherwise: Target, edit switches: Switches) -> Target {
+  claim keeps_outcomes(old switches.list, switches.list)
+  claim every call: Call {
+    acts_as(switches.list, result, rules, old switches.list, otherwise, call)
+  }
+
   var target = otherwise, end = rules.size
   while end > 0 {
+    invariant 0 <= end <= rules.size and keeps_outcomes(old switches.list, switches.list)
+    invariant every call: Call {
+      acts_as(switches.list, target, rules[end..], old switches.list, otherwise, call)
+    }
+
     if longest_run(rules[..end]) is some(run) {
       target = add_run(rules[run.start..end], run.arg, run.mask, target, edit switches)
+      proof first_met_splits(rules, run.start, end)
       end = run.start
     } else {
       end -= 1
       target = add_rule(rules[end], target, edit switches)
+      proof first_met_splits(rules, end, end + 1)
     }
   }
 
@@ -113,10 +219,19 @@ fn add_rules(rules: [Rule], otherwise: Target, edit switches: Switches) -> Targe
 // The rules from `start` on, each of which needs `arg & mask` to have some value.
 data Run { start: Size, arg: ArgIndex, mask: u64 }
 
+spec fn is_run(rules: [Rule], run: Run) -> Bool {
+  run.start <= rules.size
+    and every at in run.start..rules.size { needed_value(rules[at], run.arg, run.mask) is not none }
+}
+
 // The longest run of two or more rules that ends with the last.
 fn longest_run(rules: [Rule]) -> Run? {
+  claim if result is some(run) { is_run(rules, run) }
+
   var best: Run? = none
   for condition in (try rules.last()).conditions {
+    invariant if best is some(run) { is_run(rules, run) }
+
     Condition { arg, mask, .. } = condition
     var start = rules.size
     while start > 0 and needed_value(rules[start - 1], arg, mask) is not none { start -= 1 }
@@ -127,6 +242,12 @@ fn longest_run(rules: [Rule]) -> Run? {
 }
 
 fn needed_value(rule: Rule, arg: ArgIndex, mask: u64) -> u64? {
+  claim if result is some(value) {
+    value & mask == value and every args: Args {
+      if all_hold(rule.conditions, args) { args[arg] & mask == value }
+    }
+  }
+
   rule.conditions.first_where(
     each => each.is_equal and each.arg == arg and each.mask == mask
   )?.value
@@ -140,12 +261,25 @@ fn add_run(
   otherwise: Target,
   edit switches: Switches,
 ) -> Target {
-  var values = rules.filter_map(rule => needed_value(rule, arg, mask))
-  values.sort()
-  values.dedup()
+  proved require every rule in rules { needed_value(rule, arg, mask) is not none }
+  claim keeps_outcomes(old switches.list, switches.list)
+  claim every call: Call {
+    acts_as(switches.list, result, rules, old switches.list, otherwise, call)
+  }
 
+  values = needed_values(rules, arg, mask)
   var cases = List<Case>()
-  for value in values {
+  for at, value in values {
+    invariant keeps_outcomes(old switches.list, switches.list)
+    invariant cases.size == at and every i in 0..at { cases[i].value == values[i] }
+    invariant every case in cases {
+      every call: Call {
+        if call.args[arg] & mask == case.value {
+          acts_as(switches.list, case.target, rules, old switches.list, otherwise, call)
+        }
+      }
+    }
+
     group = rules_given(rules, Condition { arg, mask, value, is_equal: true })
     cases.push(Case { value, target: add_rules(group, otherwise, edit switches) })
   }
@@ -153,10 +287,37 @@ fn add_run(
   switches.add_cases(arg, mask, cases, otherwise)
 }
 
+fn needed_values(rules: [Rule], arg: ArgIndex, mask: u64) -> List<u64> {
+  claim every j in 0..result.size {
+    result[j] & mask == result[j] and every i in 0..j { result[i] < result[j] }
+  }
+
+  claim every rule in rules {
+    if needed_value(rule, arg, mask) is some(value) { result.has(value) }
+  }
+
+  var values = rules.filter_map(rule => needed_value(rule, arg, mask))
+  values.sort()
+  values.dedup()
+  values
+}
+
 // What's left of the rules once the fact is known to hold.
 fn rules_given(rules: [Rule], fact: Condition) -> List<Rule> {
+  claim every args: Args {
+    if fact.holds(args) {
+      first_met(result, args)?.verdict == first_met(rules, args)?.verdict
+    }
+  }
+
   var left = List<Rule>()
-  for rule in rules {
+  for at, rule in rules {
+    invariant every args: Args {
+      if fact.holds(args) {
+        first_met(left, args)?.verdict == first_met(rules[..at], args)?.verdict
+      }
+    }
+
     conditions = remaining(rule.conditions, fact) else continue
     left.push(Rule { ..rule, conditions })
   }
@@ -165,8 +326,21 @@ fn rules_given(rules: [Rule], fact: Condition) -> List<Rule> {
 }
 
 fn add_rule(rule: Rule, otherwise: Target, edit switches: Switches) -> Target {
+  claim keeps_outcomes(old switches.list, switches.list)
+  claim every call: Call {
+    acts_as(switches.list, result, [rule], old switches.list, otherwise, call)
+  }
+
   var target: Target = :verdict(rule.verdict)
-  for condition in reverse rule.conditions {
+  for at, condition in reverse rule.conditions {
+    invariant keeps_outcomes(old switches.list, switches.list)
+    invariant every call: Call {
+      if outcome(old switches.list, otherwise, call) is some(fallback) {
+        outcome(switches.list, target, call)
+          == if all_hold(rule.conditions[at..], call.args) { rule.verdict } else { fallback }
+      }
+    }
+
     Condition { arg, mask, value, is_equal } = condition
     (if_equal, if_different) = if is_equal { (target, otherwise) } else { (otherwise, target) }
     target = switches.add_cases(arg, mask, [Case { value, target: if_equal }], if_different)

@@ -3,7 +3,7 @@
 // Several rules can hide another between them, so this is a satisfiability problem, and the search
 // is DPLL: suppose a fact, simplify, and if that leads nowhere, suppose the opposite.
 import ./calls { Args }
-import ./rules { Condition, Rule, all_hold, remaining, rules_out }
+import ./rules { Condition, Rule, all_hold, is_caught, remaining, rules_out }
 
 pub type Reach = reachable | unreachable | undecided
 
@@ -16,10 +16,6 @@ type Obstacle = List<Condition>
 
 spec fn is_blocked(obstacles: [Obstacle], args: Args) -> Bool {
   any obstacle in obstacles { all_hold(obstacle, args) }
-}
-
-pub spec fn is_caught(rules: [Rule], args: Args) -> Bool {
-  any rule in rules { all_hold(rule.conditions, args) }
 }
 
 // This looks only at arguments, so the rules should all apply to the same call number.

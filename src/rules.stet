@@ -95,6 +95,20 @@ pub spec fn first_match(rules: [Rule], call: Call) -> Rule? {
   first_match(rules[..rules.size - 1], call) else if last.matches(call) { last } else { none }
 }
 
+// The same, if the rules are known to apply to the call's number.
+pub spec fn first_met(rules: [Rule], args: Args) -> Rule? {
+  claim (result is not none) == is_caught(rules, args)
+  claim if result is some(rule) { rules.has(rule) }
+
+  last = try rules.last()
+  first_met(rules[..rules.size - 1], args)
+    else if all_hold(last.conditions, args) { last } else { none }
+}
+
+pub spec fn is_caught(rules: [Rule], args: Args) -> Bool {
+  any rule in rules { all_hold(rule.conditions, args) }
+}
+
 // The last rule is the policy's default, so every call has a verdict.
 pub type Policy { pub readonly rules: List<Rule> }
   claim every call: Call { first_match(@rules, call) is not none }
