@@ -6,7 +6,11 @@ const word_count = bitmap_size / 64
 
 pub type Bitmap { words: [u64; word_count] = [0; word_count] }
 
-pub fn Bitmap.new() -> Bitmap { Bitmap {} }
+pub fn Bitmap.new() -> Bitmap {
+  claim every number: u32 { not result.has(number) }
+
+  Bitmap {}
+}
 
 pub fn Bitmap.full() -> Bitmap { Bitmap { words: [u64.max_value(); word_count] } }
 
@@ -16,6 +20,7 @@ pub fn Bitmap.has(self, number: u32) -> Bool {
 
 pub fn Bitmap.add(edit self, number: u32) {
   require number < bitmap_size
+  claim every other: u32 { @has(other) == (other == number or (old self).has(other)) }
 
   @words[number / 64] |= u64(1) << (number % 64)
 }

@@ -1,10 +1,10 @@
 // A policy that's been built: its graph, and a bitmap of the calls that can skip the graph.
 import ./bitmap { Bitmap, bitmap_size }
-import ./calls { Call }
+import ./calls { Call, Verdict }
 import ./graph { Decision, Graph }
 import ./layout { Profile, lay_out }
 import ./plan { Plan }
-import ./rules { Policy }
+import ./rules { Policy, first_match }
 import ./sample { Seen }
 
 pub type Filter {
@@ -12,8 +12,22 @@ pub type Filter {
   pub readonly graph: Graph,
   pub readonly always_allowed: Bitmap,
 }
+  claim every call: Call {
+    @graph.verdict_for(call) is some(verdict)
+      and if @always_allowed.has(call.number) { verdict is :allow }
+  }
+
+pub spec fn Filter.verdict_for(self, call: Call) -> Verdict { @graph.verdict_for(call) else :kill }
 
 pub fn Filter.new(policy: Policy, sample: [Seen], has_bitmap: Bool = true) -> Filter {
+  // Whatever the sample, a call gets the verdict of the first rule that it matches, and that rule
+  // is never one that's reported as unreachable.
+  claim every call: Call {
+    first_match(policy.rules, call) is some(rule)
+      and result.verdict_for(call) == rule.verdict
+      and result.plan.reach_of(rule.line) is not :unreachable
+  }
+
   plan = Plan(policy)
   always_allowed = if has_bitmap { bitmap_for(plan) } else { Bitmap() }
 
@@ -28,13 +42,23 @@ pub fn Filter.new(policy: Policy, sample: [Seen], has_bitmap: Bool = true) -> Fi
 }
 
 pub fn Filter.decide(self, call: Call) -> Decision {
+  claim result.verdict == @verdict_for(call)
+
   if @always_allowed.has(call.number) { return Decision { verdict: :allow, comparisons: 0 } }
   @graph.decide(call)
 }
 
 fn bitmap_for(plan: Plan) -> Bitmap {
+  claim every call: Call {
+    if result.has(call.number) and plan.verdict_for(call) is some(verdict) { verdict is :allow }
+  }
+
   var bitmap = Bitmap()
   for number in 0..bitmap_size {
+    invariant every call: Call {
+      if bitmap.has(call.number) and plan.verdict_for(call) is some(verdict) { verdict is :allow }
+    }
+
     if plan.always_allows(u32(number)) { bitmap.add(u32(number)) }
   }
 

@@ -17,12 +17,42 @@ pub fn Node.next(self, call: Call) -> Target {
   if holds { @yes } else { @no }
 }
 
+// The verdict that a call reaches from a target, or none if it meets a dead end.
+pub spec fn walk(nodes: [Node], target: Target, call: Call) -> Verdict? {
+  decreases nodes.size
+
+  match target {
+    :verdict(verdict) => verdict
+    :step(position) => {
+      node = try nodes.get(position)
+      walk(nodes[..position], node.next(call), call)
+    }
+  }
+}
+
+// Whether every target that led to a verdict before still leads to it.
+pub spec fn keeps_walks(before: [Node], now: [Node]) -> Bool {
+  every target: Target, call: Call {
+    if walk(before, target, call) is some(verdict) { walk(now, target, call) == verdict }
+  }
+}
+
 // A node leads only to those before it.
 pub type Nodes { pub readonly list: List<Node> = [], positions: Map<Node, u32> = Map() }
+  claim every node, position in @positions { position < @list.size and @list[position] == node }
+  claim every position, node in @list {
+    node.yes.is_before(position) and node.no.is_before(position)
+  }
 
 pub fn Nodes.new() -> Nodes { Nodes {} }
 
 pub fn Nodes.add(edit self, node: Node) -> Target {
+  require node.yes.is_before(@list.size), node.no.is_before(@list.size)
+  claim keeps_walks(old @list, @list)
+  claim every call: Call {
+    walk(@list, result, call) == walk(old @list, node.next(call), call)
+  }
+
   if node.yes == node.no { return node.yes }
   if @positions.get(node) is some(position) { return :step(position) }
 
@@ -40,9 +70,15 @@ pub fn Graph.new(take nodes: Nodes, root: Target) -> Graph {
   Graph { nodes: take nodes.list, root }
 }
 
+pub spec fn Graph.verdict_for(self, call: Call) -> Verdict? { walk(@nodes, @root, call) }
+
 pub fn Graph.decide(self, call: Call) -> Decision {
+  claim if @verdict_for(call) is some(verdict) { result.verdict == verdict }
+
   var target = @root, comparisons = 0
   loop {
+    invariant if @verdict_for(call) is some(verdict) { walk(@nodes, target, call) == verdict }
+
     match target {
       :verdict(verdict) => return Decision { verdict, comparisons }
       :step(position) => target = @nodes[position].next(call)

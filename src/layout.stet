@@ -1,9 +1,9 @@
 // Turns each switch into a tree of comparisons in which its busiest arms come first. This is the
 // only place where the traffic sample has a say, and it only chooses which comparison to make next.
 import ./calls { Call }
-import ./graph { Graph, Node, Nodes }
+import ./graph { Graph, Node, Nodes, keeps_walks, walk }
 import ./plan { Plan }
-import ./switches { Arm, Field, Switch, Target }
+import ./switches { Arm, Field, Switch, Target, arms_rise, outcome }
 
 // How many of the sample's calls took each arm of each of a plan's switches.
 pub type Profile { hits: List<List<F64>> }
@@ -23,8 +23,19 @@ pub fn Profile.record(edit self, plan: Plan, call: Call, count: Int) {
 }
 
 pub fn lay_out(plan: Plan, profile: Profile) -> Graph {
+  claim every call: Call {
+    if plan.verdict_for(call) is some(verdict) { result.verdict_for(call) == verdict }
+  }
+
   var nodes = Nodes(), entries = List<Target>()
   for position, switch in plan.switches.list {
+    invariant entries.size == position
+    invariant every target: Target, call: Call {
+      if outcome(plan.switches.list[..position], target, call) is some(verdict) {
+        target.is_before(position) and walk(nodes.list, entry_of(target, entries), call) == verdict
+      }
+    }
+
     entries.push(add_tree(switch.field, weigh(switch, profile.hits[position], entries), edit nodes))
   }
 
@@ -39,10 +50,23 @@ fn entry_of(target: Target, entries: [Target]) -> Target {
 // An arm whose target is a node, and no longer a switch.
 data Choice { first: u64, last: u64, target: Target, weight: F64 }
 
+spec fn choices_rise(choices: [Choice]) -> Bool {
+  every j in 0..choices.size {
+    choices[j].first <= choices[j].last and every i in 0..j { choices[i].last < choices[j].first }
+  }
+}
+
 // This much more weight is spread evenly, so that calls that the sample missed stay near the top.
 const unseen_share = 1.0 / 16.0
 
 fn weigh(switch: Switch, hits: [F64], entries: [Target]) -> List<Choice> {
+  claim result.size == switch.arms.size
+  claim every at, arm in switch.arms {
+    result[at].first == arm.first
+      and result[at].last == arm.last
+      and result[at].target == entry_of(arm.target, entries)
+  }
+
   base = max(hits.sum(), 1.0) * unseen_share / F64(hits.size)
   var choices = List<Choice>()
   for at, arm in switch.arms {
@@ -56,6 +80,16 @@ fn weigh(switch: Switch, hits: [F64], entries: [Target]) -> List<Choice> {
 // Adds comparisons that choose the target for any value that's in one of the choices.
 fn add_tree(field: Field, choices: [Choice], edit nodes: Nodes) -> Target {
   require not choices.is_empty()
+  proved require choices_rise(choices)
+  claim keeps_walks(old nodes.list, nodes.list)
+  claim every choice in choices {
+    every call: Call {
+      if choice.first <= field.read_from(call) <= choice.last
+          and walk(old nodes.list, choice.target, call) is some(verdict) {
+        walk(nodes.list, result, call) == verdict
+      }
+    }
+  }
 
   if choices is [only] { return only.target }
   if value_to_pick_out(choices) is some(at) {
@@ -76,6 +110,8 @@ const dominant_share = 0.4
 
 // A choice of just one value, if a test for that value is better than a split.
 fn value_to_pick_out(choices: [Choice]) -> Size? {
+  claim if result is some(at) { at < choices.size and choices[at].first == choices[at].last }
+
   total = choices.sum(choice => choice.weight)
   var heaviest = 0
   for at, choice in choices {
@@ -98,6 +134,14 @@ fn value_to_pick_out(choices: [Choice]) -> Size? {
 
 // Once a value has been ruled out, the choices on either side of it may join up.
 fn without(choices: [Choice], at: Size) -> List<Choice> {
+  proved require choices_rise(choices)
+  claim choices_rise(result)
+  claim every i, choice in choices {
+    i == at or any kept in result {
+      kept.first <= choice.first and choice.last <= kept.last and kept.target == choice.target
+    }
+  }
+
   var rest = copy choices
   _ = rest.remove(at)
   if 0 < at < rest.size and rest[at - 1].target == rest[at].target {
@@ -112,6 +156,7 @@ fn without(choices: [Choice], at: Size) -> List<Choice> {
 // How many choices to put on the lower side, for the two sides' weights to be closest.
 fn balanced_split(choices: [Choice]) -> Size {
   require choices.size >= 2
+  claim 0 < result < choices.size
 
   half = choices.sum(choice => choice.weight) / 2.0
   var split = 1, below = choices[0].weight

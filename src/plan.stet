@@ -44,6 +44,12 @@ spec fn outcome_by_number(switches: [Switch], arms: [Arm], call: Call) -> Verdic
 
 // Whether the calls with this number are allowed without a look at their arguments.
 pub fn Plan.always_allows(self, number: u32) -> Bool {
+  claim every call: Call {
+    if result and call.number == number and @verdict_for(call) is some(verdict) {
+      verdict is :allow
+    }
+  }
+
   :step(position) = @root else return @root == :verdict(:allow)
   switch = @switches.list[position]
   switch.field is :number

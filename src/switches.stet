@@ -61,6 +61,10 @@ pub spec fn keeps_outcomes(before: [Switch], now: [Switch]) -> Bool {
 }
 
 pub fn Switch.arm_index(self, call: Call) -> Int {
+  claim every at, arm in @arms {
+    if arms_rise(@arms) and arm.first <= @field.read_from(call) <= arm.last { result == at }
+  }
+
   value = @field.read_from(call)
   @arms.partition_point(arm => arm.last < value)
 }
