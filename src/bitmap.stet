@@ -26,6 +26,10 @@ pub fn Bitmap.add(edit self, number: u32) {
 }
 
 pub fn Bitmap.intersect(edit self, other: Bitmap) {
+  claim every number: u32 {
+    @has(number) == ((old self).has(number) and other.has(number))
+  }
+
   for at in 0..word_count { @words[at] &= other.words[at] }
 }
 

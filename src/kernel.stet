@@ -1,6 +1,6 @@
 // A simulated kernel. Its processes inherit filters and may add more, and nothing takes one away.
 import ./bitmap { Bitmap }
-import ./calls { Call }
+import ./calls { Call, Verdict }
 import ./filter { Filter }
 import ./graph { Decision }
 
@@ -19,10 +19,42 @@ pub type Process {
 
 // Processes share the filters, so a fork copies no graph.
 pub type Kernel { filters: List<Filter> = [], pub readonly processes: List<Process> = [] }
+  // A process's bitmap has only calls that all of its filters allow.
+  claim every process in @processes {
+    every id in process.filters {
+      Int(id) < @filters.size and every call: Call {
+        if process.always_allowed.has(call.number) { @filters[id].verdict_for(call) is :allow }
+      }
+    }
+  }
+
+  // No filter is ever changed, or taken from a process, and a process that has ended stays ended.
+  claim every method {
+    (old @filters).size <= @filters.size
+      and (old @processes).size <= @processes.size
+      and every at, filter in old @filters { identical(@filters[at], filter) }
+      and every at, process in old @processes {
+        process.filters.is_prefix_of(@processes[at].filters)
+          and (process.state is :running or @processes[at].state == process.state)
+      }
+  }
+
+// What each of a process's filters says about a call.
+pub spec fn Kernel.verdicts(self, pid: Pid, call: Call) -> [Verdict] {
+  @processes[pid].filters.map(id => @filters[id].verdict_for(call))
+}
+
+// With no filters, everything is allowed.
+pub spec fn is_strictest(verdict: Verdict, verdicts: [Verdict]) -> Bool {
+  (verdict is :allow or verdicts.has(verdict))
+    and every other in verdicts { other.strictness() <= verdict.strictness() }
+}
 
 pub fn Kernel.new() -> Kernel { Kernel {} }
 
 pub fn Kernel.load(edit self, take filter: Filter) -> FilterId {
+  claim identical(@filters[result], old filter)
+
   @filters.push(filter)
   FilterId.at(@filters, @filters.size - 1)
 }
@@ -37,6 +69,8 @@ pub fn Kernel.start(edit self) -> Pid {
 
 pub fn Kernel.fork(edit self, parent: Pid) -> Pid {
   require @is_running(parent)
+  claim Int(result) == (old @processes).size
+  claim @processes[result].filters == (old self).processes[parent].filters
 
   @processes.push(@processes[parent])
   Pid.at(@processes, @processes.size - 1)
@@ -45,6 +79,7 @@ pub fn Kernel.fork(edit self, parent: Pid) -> Pid {
 // A second copy of a filter could change no verdict, so it isn't added.
 pub fn Kernel.attach(edit self, pid: Pid, filter: FilterId) {
   require @is_running(pid)
+  claim @processes[pid].filters.has(filter)
 
   edit process = @processes[pid]
   if process.filters.has(filter) { return }
@@ -61,6 +96,14 @@ pub fn Kernel.exit(edit self, pid: Pid) {
 // Decides a call, and ends the process if the verdict is to kill it.
 pub fn Kernel.call(edit self, pid: Pid, call: Call) -> Decision {
   require @is_running(pid)
+  claim is_strictest(result.verdict, (old self).verdicts(pid, call))
+
+  // However the verdicts rank, no filter can undo another's refusal, or save a process from it.
+  claim every verdict in (old self).verdicts(pid, call) {
+    if verdict is :errno(_) | :trap | :kill { result.verdict is not :allow | :log }
+  }
+
+  claim @is_running(pid) == not (old self).verdicts(pid, call).has(:kill)
 
   decision = @decide(pid, call)
   if decision.verdict is :kill { @processes[pid].state = :killed }
@@ -69,11 +112,15 @@ pub fn Kernel.call(edit self, pid: Pid, call: Call) -> Decision {
 
 // Among equally strict verdicts the oldest filter's wins, so a child can't even change an errno.
 fn Kernel.decide(self, pid: Pid, call: Call) -> Decision {
+  claim is_strictest(result.verdict, @verdicts(pid, call))
+
   process = @processes[pid]
   var strictest = Decision { verdict: :allow, comparisons: 0 }
   if process.always_allowed.has(call.number) { return strictest }
 
-  for filter in process.filters {
+  for at, filter in process.filters {
+    invariant is_strictest(strictest.verdict, @verdicts(pid, call)[..at])
+
     Decision { verdict, comparisons } = @filters[filter].decide(call)
     strictest.comparisons += comparisons
     if verdict.strictness() > strictest.verdict.strictness() { strictest.verdict = verdict }
