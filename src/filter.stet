@@ -55,10 +55,6 @@ fn bitmap_for(plan: Plan) -> Bitmap {
 
   var bitmap = Bitmap()
   for number in 0..bitmap_size {
-    invariant every call: Call {
-      if bitmap.has(call.number) and plan.verdict_for(call) is some(verdict) { verdict is :allow }
-    }
-
     if plan.always_allows(u32(number)) { bitmap.add(u32(number)) }
   }
 

@@ -118,9 +118,7 @@ fn Kernel.decide(self, pid: Pid, call: Call) -> Decision {
   var strictest = Decision { verdict: :allow, comparisons: 0 }
   if process.always_allowed.has(call.number) { return strictest }
 
-  for at, filter in process.filters {
-    invariant is_strictest(strictest.verdict, @verdicts(pid, call)[..at])
-
+  for filter in process.filters {
     Decision { verdict, comparisons } = @filters[filter].decide(call)
     strictest.comparisons += comparisons
     if verdict.strictness() > strictest.verdict.strictness() { strictest.verdict = verdict }

@@ -114,13 +114,6 @@ fn rules_within(rules: [Rule], first: u32, last: u32) -> List<Rule> {
 
   var within = List<Rule>()
   for at, rule in rules {
-    invariant every each in within { each.first <= last and first <= each.last }
-    invariant every call: Call {
-      if first <= call.number <= last {
-        first_match(within, call) == first_match(rules[..at], call)
-      }
-    }
-
     if rule.last < first or last < rule.first { continue }
     within.push(rule)
     if rule.first <= first and last <= rule.last and rule.conditions.is_empty() {
@@ -162,13 +155,7 @@ fn live_rules(rules: [Rule], effort: Size, edit lines: LineReach) -> List<Rule> 
   }
 
   var live = List<Rule>()
-  for at, rule in rules {
-    invariant every args: Args { first_met(live, args) == first_met(rules[..at], args) }
-    invariant every each in live { is_live(lines, each.line) }
-    invariant every line: Int {
-      if is_live(old lines, line) { is_live(lines, line) }
-    }
-
+  for rule in rules {
     reach = reach_past(live, rule.conditions, effort)
     if reach is :unreachable { continue }
     live.push(rule)
@@ -203,7 +190,7 @@ fn add_rules(rules: [Rule], otherwise: Target, edit switches: Switches) -> Targe
 
   var target = otherwise, end = rules.size
   while end > 0 {
-    invariant 0 <= end <= rules.size and keeps_outcomes(old switches.list, switches.list)
+    // `target` stands for the rules from `end` on, so it's where the ones before them fall through.
     invariant every call: Call {
       acts_as(switches.list, target, rules[end..], old switches.list, otherwise, call)
     }
@@ -236,8 +223,6 @@ fn longest_run(rules: [Rule]) -> Run? {
 
   var best: Run? = none
   for condition in (try rules.last()).conditions {
-    invariant if best is some(run) { is_run(rules, run) }
-
     Condition { arg, mask, .. } = condition
     var start = rules.size
     while start > 0 and needed_value(rules[start - 1], arg, mask) is not none { start -= 1 }
@@ -339,7 +324,6 @@ fn add_rule(rule: Rule, otherwise: Target, edit switches: Switches) -> Target {
 
   var target: Target = :verdict(rule.verdict)
   for at, condition in reverse rule.conditions {
-    invariant keeps_outcomes(old switches.list, switches.list)
     invariant every call: Call {
       if outcome(old switches.list, otherwise, call) is some(fallback) {
         outcome(switches.list, target, call)

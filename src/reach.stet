@@ -25,13 +25,7 @@ pub fn reach_past(earlier: [Rule], conditions: [Condition], effort: Size) -> Rea
   }
 
   var obstacles = List<Obstacle>()
-  for condition in conditions {
-    invariant every args: Args {
-      if all_hold(conditions, args) { not is_blocked(obstacles, args) }
-    }
-
-    obstacles.push([condition.negated()])
-  }
+  for condition in conditions { obstacles.push([condition.negated()]) }
 
   for rule in earlier {
     invariant every args: Args {
@@ -106,10 +100,6 @@ fn suppose(obstacles: [Obstacle], fact: Condition) -> List<Obstacle> {
 
   var left = List<Obstacle>()
   for obstacle in obstacles {
-    invariant every args: Args {
-      if fact.holds(args) and is_blocked(left, args) { is_blocked(obstacles, args) }
-    }
-
     rest = remaining(obstacle, fact) else continue
     if rest.is_empty() { return [rest] }
     left.push(rest)

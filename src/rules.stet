@@ -62,11 +62,7 @@ pub fn remaining(conditions: [Condition], fact: Condition) -> List<Condition>? {
   }
 
   var left = List<Condition>()
-  for at, condition in conditions {
-    invariant every args: Args {
-      if fact.holds(args) { all_hold(conditions[..at], args) == all_hold(left, args) }
-    }
-
+  for condition in conditions {
     match condition.given(fact) {
       :met => {}
       :unmet => return none

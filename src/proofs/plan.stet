@@ -1,3 +1,4 @@
+// Lemmas about reading rules in order.
 part of plan
 
 proof fn numbers_are_irrelevant(rules: [Rule], call: Call) {
