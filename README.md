@@ -83,13 +83,13 @@ The proofs don't rule out a panic. That the graph has no cycle is checked as eac
   Both are compared with trying all calls, on random policies over a few bits. Finding hidden rules
   is NP-hard, so on a contrived policy the search can give up. It then says so and keeps the rule.
 - That frequent calls come first and the graph is small. The layout is a heuristic, and not optimal.
-- Which of two different errnos is returned.
+- That the verdicts rank in the order given above, and which of two different errnos is returned.
 
 ## Speed
 
 On one core, 100,000 rules on separate calls build in 0.3 s, and a trace of 10 million calls plays in
 1.2 s. A sample is held in memory, at 64 bytes a line. Building takes time quadratic in the rules that
-apply to one call number, which is 0.5 s for 10,000.
+apply to one call number, which is 0.6 s for 10,000.
 
 ## The code
 

@@ -25,6 +25,8 @@ pub fn Plan.new(policy: Policy, effort: Size = default_effort) -> Plan {
 
   var switches = Switches(), arms = List<Arm>(), lines = LineReach()
   add_pieces(policy.rules, 0, max_number, effort, edit switches, edit arms, edit lines)
+
+  // allow(slow-guard): one pass over the arms, which are about to be hashed anyway
   root = switches.add(Switch { field: :number, arms })
   Plan { switches, root, lines }
 }
