@@ -44,10 +44,27 @@ pub spec fn Kernel.verdicts(self, pid: Pid, call: Call) -> [Verdict] {
   @processes[pid].filters.map(id => @filters[id].verdict_for(call))
 }
 
-// With no filters, everything is allowed.
-pub spec fn is_strictest(verdict: Verdict, verdicts: [Verdict]) -> Bool {
-  (verdict is :allow or verdicts.has(verdict))
-    and every other in verdicts { other.strictness() <= verdict.strictness() }
+// The verdict that wins, given each filter's from the oldest to the newest. This spells the order
+// out, and mustn't use the code's `strictness`, or a slip there would be in the claims too.
+pub spec fn strictest_of(verdicts: [Verdict]) -> Verdict {
+  if verdicts.has(:kill) { return :kill }
+  if verdicts.has(:trap) { return :trap }
+  if verdicts.first_where(verdict => verdict is :errno(_)) is some(oldest) { return oldest }
+  if verdicts.has(:log) { :log } else { :allow }
+}
+
+// Whatever filters a process or its children add, a verdict stays as it is or gets stricter, and an
+// errno never turns into another.
+pub proof fn newer_filters_never_loosen(older: [Verdict], newer: [Verdict]) {
+  spec before = strictest_of(older)
+  spec after = strictest_of(older + newer)
+  claim after == before or match before {
+    :allow => true
+    :log => after is :errno(_) | :trap | :kill
+    :errno(_) => after is :trap | :kill
+    :trap => after is :kill
+    :kill => false
+  }
 }
 
 pub fn Kernel.new() -> Kernel { Kernel {} }
@@ -96,7 +113,7 @@ pub fn Kernel.exit(edit self, pid: Pid) {
 // Decides a call, and ends the process if the verdict is to kill it.
 pub fn Kernel.call(edit self, pid: Pid, call: Call) -> Decision {
   require @is_running(pid)
-  claim is_strictest(result.verdict, (old self).verdicts(pid, call))
+  claim result.verdict == strictest_of((old self).verdicts(pid, call))
 
   // However the verdicts rank, no filter can undo another's refusal, or save a process from it.
   claim every verdict in (old self).verdicts(pid, call) {
@@ -112,13 +129,15 @@ pub fn Kernel.call(edit self, pid: Pid, call: Call) -> Decision {
 
 // Among equally strict verdicts the oldest filter's wins, so a child can't even change an errno.
 fn Kernel.decide(self, pid: Pid, call: Call) -> Decision {
-  claim is_strictest(result.verdict, @verdicts(pid, call))
+  claim result.verdict == strictest_of(@verdicts(pid, call))
 
   process = @processes[pid]
   var strictest = Decision { verdict: :allow, comparisons: 0 }
   if process.always_allowed.has(call.number) { return strictest }
 
-  for filter in process.filters {
+  for at, filter in process.filters {
+    invariant strictest.verdict == strictest_of(@verdicts(pid, call)[..at])
+
     Decision { verdict, comparisons } = @filters[filter].decide(call)
     strictest.comparisons += comparisons
     if verdict.strictness() > strictest.verdict.strictness() { strictest.verdict = verdict }
