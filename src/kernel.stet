@@ -67,10 +67,27 @@ pub proof fn newer_filters_never_loosen(older: [Verdict], newer: [Verdict]) {
   }
 }
 
+// Whether all that has changed since `before` is this one process.
+spec fn Kernel.changed_only(self, pid: Pid, before: Kernel) -> Bool {
+  identical(@filters, before.filters)
+    and @processes.size == before.processes.size
+    and every at, process in before.processes { at == Int(pid) or @processes[at] == process }
+}
+
+// Whether all that has changed since `before` is that there's a new process, which is running.
+spec fn Kernel.added_only(self, pid: Pid, before: Kernel) -> Bool {
+  identical(@filters, before.filters)
+    and Int(pid) == before.processes.size
+    and @processes.size == before.processes.size + 1
+    and before.processes.is_prefix_of(@processes)
+    and @processes[pid].state is :running
+}
+
 pub fn Kernel.new() -> Kernel { Kernel {} }
 
 pub fn Kernel.load(edit self, take filter: Filter) -> FilterId {
-  claim identical(@filters[result], old filter)
+  claim Int(result) == (old @filters).size and identical(@filters[result], old filter)
+  claim @processes == old @processes
 
   @filters.push(filter)
   FilterId.at(@filters, @filters.size - 1)
@@ -80,13 +97,15 @@ pub fn Kernel.is_running(self, pid: Pid) -> Bool { @processes[pid].state is :run
 
 // Starts a process that has no parent, and so no filters.
 pub fn Kernel.start(edit self) -> Pid {
+  claim @added_only(result, old self) and @processes[result].filters.is_empty()
+
   @processes.push(Process {})
   Pid.at(@processes, @processes.size - 1)
 }
 
 pub fn Kernel.fork(edit self, parent: Pid) -> Pid {
   require @is_running(parent)
-  claim Int(result) == (old @processes).size
+  claim @added_only(result, old self)
   claim @processes[result].filters == (old self).processes[parent].filters
 
   @processes.push(@processes[parent])
@@ -96,7 +115,9 @@ pub fn Kernel.fork(edit self, parent: Pid) -> Pid {
 // A second copy of a filter could change no verdict, so it isn't added.
 pub fn Kernel.attach(edit self, pid: Pid, filter: FilterId) {
   require @is_running(pid)
-  claim @processes[pid].filters.has(filter)
+  spec before = (old self).processes[pid].filters
+  claim @processes[pid].filters == if before.has(filter) { before } else { before + [filter] }
+  claim @changed_only(pid, old self) and @is_running(pid)
 
   edit process = @processes[pid]
   if process.filters.has(filter) { return }
@@ -106,6 +127,8 @@ pub fn Kernel.attach(edit self, pid: Pid, filter: FilterId) {
 
 pub fn Kernel.exit(edit self, pid: Pid) {
   require @is_running(pid)
+  claim @changed_only(pid, old self)
+  claim @processes[pid] == Process { ..(old self).processes[pid], state: :exited }
 
   @processes[pid].state = :exited
 }
@@ -120,7 +143,9 @@ pub fn Kernel.call(edit self, pid: Pid, call: Call) -> Decision {
     if verdict is :errno(_) | :trap | :kill { result.verdict is not :allow | :log }
   }
 
-  claim @is_running(pid) == not (old self).verdicts(pid, call).has(:kill)
+  spec state = if (old self).verdicts(pid, call).has(:kill) { State.killed } else { State.running }
+  claim @processes[pid] == Process { ..(old self).processes[pid], state }
+  claim @changed_only(pid, old self)
 
   decision = @decide(pid, call)
   if decision.verdict is :kill { @processes[pid].state = :killed }
