@@ -77,6 +77,35 @@ pub fn random_policy(edit rng: random.Rng) -> Policy {
   Policy(rules, random_verdict(edit rng), line_count)
 }
 
+// Numbers of every length, and often one at an end of the range.
+fn random_bits(edit rng: random.Rng) -> u64 {
+  [0, u64.max_value(), rng.next(), rng.next() >> rng.below(64)][rng.below(4)]
+}
+
+// A policy that uses the whole format: long lines, every argument, and numbers of any size.
+pub fn random_wide_policy(edit rng: random.Rng) -> Policy {
+  var rules = List<Rule>()
+  line_count = rng.below(10)
+  for line in 0..line_count {
+    longest = if rng.chance(0.1) { 40 } else { 3 }
+    conditions = List.filled_by(rng.between(0, longest), _ => {
+      mask = max(random_bits(edit rng), 1)
+      value = random_bits(edit rng) & mask
+      Condition { arg: u8(rng.below(6)), mask, value, is_equal: rng.chance(0.5) }
+    })
+
+    code = [1, 4095, rng.between(1, 4095)][rng.below(3)]
+    verdict: Verdict = if rng.chance(0.3) { :errno(u16(code)) } else { random_verdict(edit rng) }
+    for _ in 0..rng.between(1, longest) {
+      a = u32.wrap(random_bits(edit rng))
+      b = if rng.chance(0.4) { a } else { u32.wrap(random_bits(edit rng)) }
+      rules.push(Rule { line, first: min(a, b), last: max(a, b), conditions, verdict })
+    }
+  }
+
+  Policy(rules, random_verdict(edit rng), line_count)
+}
+
 // Call 1 is allowed only if its arguments' bits put each pigeon in a hole of its own, with one hole
 // too few. That's a well-known way to make a search take exponential time.
 pub fn pigeonhole_policy(holes: Int) -> Text {

@@ -1,4 +1,6 @@
-import ./fixtures { parse_policy }
+import random
+import ./fixtures { parse_policy, random_wide_policy }
+import ./writing { write_policy }
 
 test "each range on a line becomes a rule, and the default comes last" {
   policy = parse_policy("""
@@ -17,6 +19,12 @@ test "each range on a line becomes a rule, and the default comes last" {
     Rule { line: 4, first: 0, last: max_number, conditions: [], verdict: :kill },
     Rule { line: 1, first: 0, last: max_number, conditions: [], verdict: :errno(38) },
   ]
+}
+
+test "any policy reads back, however it's written" (seed: u64) {
+  var rng = random.new(seed)
+  written = write_policy(edit rng, random_wide_policy(edit rng))
+  expect parse_policy(written.text()).rules == written.policy.rules
 }
 
 test "every verdict reads back as it's shown" (verdict: Verdict) {
