@@ -3,6 +3,8 @@
 //   VERDICT CALLS... [if CONDITION [and CONDITION]...]
 //   default VERDICT
 import ./calls { ArgIndex, Errno, Verdict, all_bits, max_number }
+import ./grammar { after_condition, after_verdict, arg_of, condition_of, conditions_of }
+import ./grammar { default_of, range_of, rules_of, verdict_of, words_of }
 import ./rules { Condition, Policy, Rule }
 import ./words { LineError, Words, parse_call_number }
 
@@ -11,6 +13,17 @@ pub type PolicyReader { rules: List<Rule> = [], fallback: (Verdict, Int)? = none
 pub fn PolicyReader.new() -> PolicyReader { PolicyReader {} }
 
 pub fn PolicyReader.add_line(edit self, line: Int, text: [u8]) {
+  // A line adds exactly what it says, and is refused only if it's a mistake or a second default.
+  claim if words_of(text).is_empty() {
+    succeeds and self == old self
+  } else if rules_of(line, words_of(text)) is some(rules) {
+    succeeds and @rules == old @rules + rules and @fallback == old @fallback
+  } else if default_of(words_of(text)) is some(verdict) and old @fallback is none {
+    succeeds and @rules == old @rules and @fallback == (verdict, line)
+  } else {
+    fails
+  }
+
   var words = Words(text)
   if words.is_done() { return }
 
@@ -26,16 +39,36 @@ pub fn PolicyReader.add_line(edit self, line: Int, text: [u8]) {
   verdict = read_verdict(edit words)
   ranges = read_ranges(edit words)
   conditions = read_conditions(edit words)
-  for (first, last) in ranges { @rules.push(Rule { line, first, last, conditions, verdict }) }
+  spec meant = rules_of(line, words_of(text)) else []
+  prove rules_of(line, words_of(text)) is not none and meant.size == ranges.size
+  for at, (first, last) in ranges {
+    invariant @rules == old @rules + meant[..at]
+
+    @rules.push(Rule { line, first, last, conditions, verdict })
+  }
 }
 
 // Returns none if the policy has no default.
 pub fn PolicyReader.finish(take self) -> Policy? {
+  claim if old @fallback is some((verdict, line)) {
+    result is some(policy)
+      and policy.rules
+        == old @rules + [Rule { line, first: 0, last: max_number, conditions: [], verdict }]
+  } else {
+    result is none
+  }
+
   (verdict, line) = try @fallback
   Policy(take @rules, verdict, line)
 }
 
 fn read_verdict(edit words: Words) -> Verdict {
+  spec given = (old words).rest()
+  claim succeeds == (verdict_of(given) is not none)
+  claim if succeeds {
+    result == verdict_of(given) and words.rest() == after_verdict(given)
+  }
+
   if words.eat("allow") { return :allow }
   if words.eat("log") { return :log }
   if words.eat("trap") { return :trap }
@@ -50,8 +83,21 @@ fn read_verdict(edit words: Words) -> Verdict {
 fn parse_errno(word: [u8]) -> Errno? { Errno.of(try parse_call_number(word)) }
 
 fn read_ranges(edit words: Words) -> List<(u32, u32)> {
+  spec given = (old words).rest()
+  spec count = given.find_where(word => word == "if") else given.size
+  claim succeeds == (count > 0 and every word in given[..count] { range_of(word) is not none })
+  claim if succeeds {
+    result.size == count
+      and words.rest() == given[count..]
+      and every at, range in result { range_of(given[at]) == range }
+  }
+
   var ranges = List<(u32, u32)>()
   loop {
+    invariant ranges.size <= count and words.rest() == given[ranges.size..]
+    invariant ranges.is_empty() or ranges.size < count
+    invariant every at, range in ranges { range_of(given[at]) == range }
+
     range = parse_range(words.peek())
       else fail words.expected("a call number, a rising range such as 3-5, or any")
     ranges.push(range)
@@ -61,6 +107,8 @@ fn read_ranges(edit words: Words) -> List<(u32, u32)> {
 }
 
 fn parse_range(word: [u8]) -> (u32, u32)? {
+  claim result == range_of(word)
+
   if word == "any" { return (0, max_number) }
   (before, after) = word.cut('-')
   first = try parse_call_number(before)
@@ -70,8 +118,15 @@ fn parse_range(word: [u8]) -> (u32, u32)? {
 
 // Reads to the end of the line.
 fn read_conditions(edit words: Words) -> List<Condition> {
+  spec meant = conditions_of((old words).rest(), "if")
+  claim if meant is some(conditions) { succeeds and result == conditions } else { fails }
+
   var conditions = List<Condition>()
   while words.eat(if conditions.is_empty() { "if" } else { "and" }) {
+    spec later = conditions_of(words.rest(), if conditions.is_empty() { "if" } else { "and" })
+
+    invariant if later is some(rest) { meant == conditions + rest } else { meant is none }
+
     conditions.push(read_condition(edit words))
   }
 
@@ -80,6 +135,12 @@ fn read_conditions(edit words: Words) -> List<Condition> {
 }
 
 fn read_condition(edit words: Words) -> Condition {
+  spec given = (old words).rest()
+  claim succeeds == (condition_of(given) is not none)
+  claim if succeeds {
+    result == condition_of(given) and words.rest() == after_condition(given)
+  }
+
   arg = parse_arg(words.peek()) else fail words.expected("one of arg0 to arg5")
   words.advance()
   mask = if words.eat("&") { words.number("a mask") } else { all_bits }
@@ -97,6 +158,8 @@ fn read_condition(edit words: Words) -> Condition {
 }
 
 fn parse_arg(word: [u8]) -> ArgIndex? {
+  claim result == arg_of(word)
+
   ['a', 'r', 'g', digit] = word else return none
   ArgIndex.of(try digit.to_digit(10))
 }

@@ -1,17 +1,37 @@
 // What the formats of policies, samples and traces have in common: lines of words, numbers, and
 // comments that run from a # to the end of the line.
 import ./calls { Call, arg_count }
+import ./grammar { number_of, words_of }
 
 // What is wrong with a line. The code that reads the file adds its name and the line's number.
 pub data LineError { message: Text }
 
 // The words of one line, which are read from left to right.
-pub type Words { line: [u8], start: Size = 0, end: Size = 0 } where start <= end <= line.size
+pub type Words { line: [u8], start: Size, end: Size } where start <= end <= line.size
+  claim if @start == @end { @end == @line.size }
+
+// The words that haven't been read yet.
+pub spec fn Words.rest(self) -> [[u8]] {
+  if @start == @end { [] } else { [@line[@start..@end]] + @line[@end..].word_list() }
+}
 
 pub fn Words.new(line: [u8]) -> Words {
-  var words = Words { line: line[..line.find_or_end('#')] }
-  words.advance()
-  words
+  claim result.rest() == words_of(line)
+
+  first_word_from(line[..line.find_or_end('#')], 0)
+}
+
+fn first_word_from(line: [u8], from: Size) -> Words {
+  proved require from <= line.size
+  claim result.line == line and result.rest() == line[from..].word_list()
+
+  var start = from
+  while start < line.size and line[start].is_space() { start += 1 }
+  var end = start
+  while end < line.size and not line[end].is_space() { end += 1 }
+  prove line[from..].word_start(0) == start - from
+  prove if start < line.size { line[from..].word_end(start - from + 1) == end - from }
+  Words { line, start, end }
 }
 
 // The next word, which is empty at the end of the line.
@@ -20,12 +40,9 @@ pub fn Words.peek(self) -> [u8] { @line[@start..@end] }
 pub fn Words.is_done(self) -> Bool { @start == @end }
 
 pub fn Words.advance(edit self) {
-  var start = @end
-  while start < @line.size and @line[start].is_space() { start += 1 }
-  var end = start
-  while end < @line.size and not @line[end].is_space() { end += 1 }
-  @end = end
-  @start = start
+  claim @rest() == (old self).rest()[min(1, (old self).rest().size)..]
+
+  self = first_word_from(@line, @end)
 }
 
 // Passes over the next word if it's this one.
@@ -65,6 +82,8 @@ pub fn Words.call(edit self) -> Call {
 // Reads a decimal number, or one that begins with 0x, 0o or 0b. A number such as 0644 is refused,
 // since its author may have meant octal.
 pub fn parse_number(word: [u8]) -> u64? {
+  claim result == number_of(word)
+
   match word {
     ['0', 'x', ..] => word[2..].parse_digits_u64(16)
     ['0', 'o', ..] => word[2..].parse_digits_u64(8)
