@@ -30,6 +30,18 @@ pub fn deciding_rule(policy: Policy, call: Call) -> Rule {
   panic("the default matches every call")
 }
 
+// Reads each policy in order, and then looks for each kind of verdict in turn.
+pub fn plain_verdict(policies: [Policy], call: Call) -> Verdict {
+  verdicts = policies.map(policy => deciding_rule(policy, call).verdict)
+  if verdicts.has(:kill) { return :kill }
+  if verdicts.has(:trap) { return :trap }
+  for verdict in verdicts {
+    if verdict is :errno(_) { return verdict }
+  }
+
+  if verdicts.has(:log) { :log } else { :allow }
+}
+
 // Random conditions use only bits 0, 1 and 63, of the first and last arguments.
 fn spread(three_bits: Int) -> u64 { u64(three_bits & 3) | (u64(three_bits >> 2) << 63) }
 

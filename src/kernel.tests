@@ -1,6 +1,6 @@
 import random
 import ./calls { Verdict }
-import ./fixtures { deciding_rule, parse_policy, random_policy, small_world_calls }
+import ./fixtures { parse_policy, plain_verdict, random_policy, small_world_calls }
 import ./rules { Policy }
 
 fn Kernel.attach_text(edit self, pid: Pid, policy: Str) {
@@ -51,18 +51,6 @@ test "comparisons add up over the filters whose bitmaps lack the call" {
   expect kernel.call(pid, Call { number: 6 }).comparisons == 0
   expect kernel.call(pid, Call { number: 7 }).comparisons == 2
   expect kernel.call(pid, Call { number: 8 }).comparisons == 1
-}
-
-// Reads each policy in order, and then looks for each kind of verdict in turn.
-fn plain_verdict(policies: [Policy], call: Call) -> Verdict {
-  verdicts = policies.map(policy => deciding_rule(policy, call).verdict)
-  if verdicts.has(:kill) { return :kill }
-  if verdicts.has(:trap) { return :trap }
-  for verdict in verdicts {
-    if verdict is :errno(_) { return verdict }
-  }
-
-  if verdicts.has(:log) { :log } else { :allow }
 }
 
 test "a family of processes agrees with a model that keeps lists of policies" (seed: u64) {

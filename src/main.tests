@@ -1,6 +1,9 @@
 // These tests run the real main on a simulated machine.
+import random
 import server/scenarios { CommandResult, run_command, write_file }
-import ./fixtures { pigeonhole_policy }
+import ./fixtures { pigeonhole_policy, random_policy, small_world_calls }
+import ./traces { policy_names, random_trace }
+import ./writing { write_policy, write_sample }
 
 const web_policy = """
   allow 0 1
@@ -169,5 +172,37 @@ test "refusals before a mistake in the trace are still printed" with scenarios {
   with_tool(() => {
     result = run_trace("start a\nattach a web\ncall a 59\nstop a")
     expect result.exit_code == 2 and result.stdout == "line 3: a: call 59: kill\n"
+  })
+}
+
+fn without_last_word(line: Str) -> Text {
+  words = line.words().list()
+  words[..words.size - 1].join(" ")
+}
+
+test "run agrees with a model that keeps a list of policies for each name" (seed: u64)
+    with scenarios {
+  with_tool(() => {
+    var rng = random.new(seed)
+    policies = policy_names.map(_ => random_policy(edit rng))
+    for at, name in policy_names {
+      write_file("{name}.policy", write_policy(edit rng, policies[at]).text())
+      if rng.chance(0.5) {
+        write_file("{name}.sample", write_sample(edit rng, small_world_calls()))
+      }
+    }
+
+    trace = random_trace(edit rng, policies)
+    write_file("t", trace.lines.join("\n"))
+    result = run_command(if rng.chance(0.5) { "run . t" } else { "run . t --no-bitmap" })
+    reports = trace.reports.map(report => "{report}\n").join("")
+    if trace.mistake is some(mistake) {
+      expect result
+        == CommandResult { ..refused("t:{trace.lines.size}: {mistake}"), stdout: reports }
+    } else {
+      expect result.exit_code == 0 and result.stderr == ""
+      expect result.stdout.first_bytes(reports.size) == reports
+      expect result.stdout.trim_prefix(reports).lines().map(without_last_word) == trace.summary()
+    }
   })
 }

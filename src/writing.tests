@@ -50,6 +50,17 @@ pub fn call_words(edit rng: random.Rng, call: Call) -> List<Text> {
   [number_word(edit rng, call.number)] + call.args[..count].map(arg => number_word(edit rng, arg))
 }
 
+// The text of a sample that has up to 20 of these calls.
+pub fn write_sample(edit rng: random.Rng, calls: [Call]) -> Text {
+  var lines = List<Text>()
+  for call in rng.sample(calls, rng.below(20)) {
+    words = call_words(edit rng, call)
+    add_line(edit rng, edit lines, words + ["x{rng.between(1, 999)}"])
+  }
+
+  lines.join("\n")
+}
+
 fn rule_words(edit rng: random.Rng, group: [Rule]) -> List<Text> {
   var words = verdict_words(edit rng, group[0].verdict)
   for rule in group { words.push(range_word(edit rng, rule.first, rule.last)) }

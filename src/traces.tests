@@ -1,0 +1,124 @@
+// Draws traces, and works out what `run` should print for them. The model has no process ids and
+// no filters: each name just keeps a list of policies, which are read in order.
+import random
+import ./calls { Call }
+import ./fixtures { plain_verdict, small_world_calls }
+import ./rules { Policy }
+import ./writing { add_line, call_words }
+
+// Some differ only in case or in their ends, and processes have these names too.
+pub const policy_names: List<Text> = ["a", "A", "a.b", "1"]
+const process_names: List<Text> = policy_names + ["aa", "a-", "01", "call", "_", "b", "c", "d"]
+
+data Member {
+  state: Text = "running",
+  policies: List<Int> = [],  // positions in policy_names
+  has_exited: Bool = false,
+  calls: Int = 0,
+  refused: Int = 0,
+  skipped: Int = 0,
+}
+
+pub data Trace {
+  lines: List<Text> = [],
+  reports: List<Text> = [],  // a line for each call that isn't simply allowed
+  mistake: Text? = none,     // what is wrong with the last line
+  members: Map<Text, Member> = Map(),
+}
+
+// `policies` has one for each of policy_names. Now and then a trace ends with a mistake.
+pub fn random_trace(edit rng: random.Rng, policies: [Policy]) -> Trace {
+  var trace = Trace {}
+  calls = small_world_calls()
+  for _ in 0..200 {
+    name = process_names[rng.below(process_names.size)]
+    var next = copy trace
+    match rng.below(24) {
+      0 => next.start(edit rng, name)
+      1..=5 => next.fork(edit rng, name, process_names[rng.below(process_names.size)])
+      6..=9 => next.attach(edit rng, name, rng.below(policies.size))
+      10 => next.exit(edit rng, name)
+      else => next.call(edit rng, name, calls[rng.below(calls.size)], policies)
+    }
+
+    if next.mistake is none { trace = next } else if rng.chance(0.003) { return next }
+  }
+
+  trace
+}
+
+fn Trace.start(edit self, edit rng: random.Rng, name: Text) {
+  add_line(edit rng, edit @lines, ["start", name])
+  @add(name, Member {})
+}
+
+fn Trace.fork(edit self, edit rng: random.Rng, name: Text, child: Text) {
+  add_line(edit rng, edit @lines, ["fork", name, child])
+  parent = @find(name) else return
+  state = if parent.state == "running" { "running" } else { "never ran" }
+  @add(child, Member { state, policies: parent.policies })
+}
+
+fn Trace.attach(edit self, edit rng: random.Rng, name: Text, policy: Int) {
+  add_line(edit rng, edit @lines, ["attach", name, policy_names[policy]])
+  var member = @find(name) else return
+  if member.state == "running" { member.policies.push(policy) }
+  @members[name] = member
+}
+
+fn Trace.exit(edit self, edit rng: random.Rng, name: Text) {
+  add_line(edit rng, edit @lines, ["exit", name])
+  var member = @find(name) else return
+  if member.state == "running" { member.state = "exited" }
+  member.has_exited = true
+  @members[name] = member
+}
+
+fn Trace.call(edit self, edit rng: random.Rng, name: Text, call: Call, policies: [Policy]) {
+  add_line(edit rng, edit @lines, ["call", name] + call_words(edit rng, call))
+  var member = @find(name) else return
+  if member.state == "running" {
+    verdict = plain_verdict(member.policies.map(at => policies[at]), call)
+    member.calls += 1
+    if verdict is not :allow {
+      @reports.push("line {@lines.size}: {name}: call {call.number}: {verdict}")
+    }
+
+    if verdict is :errno(_) | :trap | :kill { member.refused += 1 }
+    if verdict is :kill { member.state = "killed" }
+  } else {
+    member.skipped += 1
+  }
+
+  @members[name] = member
+}
+
+fn Trace.add(edit self, name: Text, member: Member) {
+  if @members.has(name) { @mistake = "there's already a process named {name}" }
+  @members[name] = member
+}
+
+fn Trace.find(edit self, name: Text) -> Member? {
+  if not @members.has(name) {
+    @mistake = "there's no process named {name}"
+  } else if @members[name].has_exited {
+    @mistake = "{name} has already exited"
+  }
+
+  if @mistake is none { @members[name] } else { none }
+}
+
+// The table and the totals, with single spaces, and without each line's last word, which is about
+// comparisons.
+pub fn Trace.summary(self) -> List<Text> {
+  var rows: List<Text> = ["process state filters calls refused skipped"]
+  var calls = 0, refused = 0
+  for name, member in @members {
+    filters = if member.state == "never ran" { "-" } else { "{Set.of(member.policies).size}" }
+    rows.push("{name} {member.state} {filters} {member.calls} {member.refused} {member.skipped}")
+    calls += member.calls
+    refused += member.refused
+  }
+
+  rows + ["calls: {calls}, refused: {refused}, comparisons per call:"]
+}
