@@ -18,7 +18,10 @@ pub type Process {
 }
 
 // Processes share the filters, so a fork copies no graph.
-pub type Kernel { filters: List<Filter> = [], pub readonly processes: List<Process> = [] }
+pub type Kernel {
+  pub readonly filters: List<Filter> = [],
+  pub readonly processes: List<Process> = [],
+}
   // A process's bitmap has only calls that all of its filters allow.
   claim every process in @processes {
     every id in process.filters {

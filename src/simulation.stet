@@ -6,7 +6,7 @@ import unicode
 import ./calls { Call, Verdict }
 import ./events { Action, Event }
 import ./filter { Filter }
-import ./kernel { FilterId, Kernel, Pid }
+import ./kernel { FilterId, Kernel, Pid, Process, strictest_of }
 import ./tally { Tally }
 import ./words { LineError }
 
@@ -22,17 +22,107 @@ pub type Simulation {
   members: Map<Text, Member> = Map(),
   policies: Map<Text, FilterId> = Map(),
 }
+  // Each name has a process of its own, and each policy a filter of its own.
+  claim every name, member in @members {
+    if member.pid is some(pid) {
+      Int(pid) < @kernel.processes.size
+        and every other, each in @members { other == name or each.pid != pid }
+    }
+  }
+
+  claim every name, id in @policies {
+    Int(id) < @kernel.filters.size
+      and every other, each in @policies { other == name or each != id }
+  }
+
+  // A name always means the same process, which keeps its filters and isn't revived.
+  claim every method {
+    every name, member in old @members {
+      @members.has(name)
+        and @members[name].pid == member.pid
+        and if (old self).process(name) is some(before) {
+          @process(name) is some(now)
+            and before.filters.is_prefix_of(now.filters)
+            and (before.state is :running or now.state == before.state)
+        }
+    }
+  }
+
+  // A policy's name always means the same filter, and no filter is ever changed.
+  claim every method {
+    (every name, id in old @policies { @policies.get(name) == id })
+      and (old self).kernel.filters.size <= @kernel.filters.size
+      and every at, filter in (old self).kernel.filters { identical(@kernel.filters[at], filter) }
+  }
+
+// None if there's no such name, or if its parent was killed before the fork.
+spec fn Simulation.process(self, name: Str) -> Process? {
+  @kernel.processes.get(Int(try @members.get(name)?.pid))
+}
+
+// The filters of a process that's running, oldest first.
+spec fn Simulation.running_with(self, name: Str) -> [FilterId]? {
+  process = try @process(name)
+  if process.state is :running { process.filters } else { none }
+}
+
+spec fn Simulation.is_mistake(self, event: Event) -> Bool {
+  member = @members.get(event.process) else return event.action is not :start
+  member.has_exited
+    or event.action is :start
+    or (event.action is :fork(child) and @members.has(child))
+}
+
+// What an event that isn't a mistake does to the process that it names, and to any child.
+spec fn Simulation.has_played(self, event: Event, before: Simulation, result: Verdict?) -> Bool {
+  name = event.process
+  if event.action is :start { return result is none and @running_with(name) == [] }
+  filters = before.running_with(name) else {
+    return result is none
+      and @process(name) == before.process(name)
+      and if event.action is :fork(child) { @members.has(child) and @process(child) is none }
+  }
+
+  match event.action {
+    :start => false
+    :attach(policy) => result is none
+      and @policies.get(policy) is some(id)
+      and @running_with(name) == if filters.has(id) { filters } else { filters + [id] }
+    :fork(child) =>
+      result is none and @running_with(name) == filters and @running_with(child) == filters
+    :exit =>
+      result is none and @process(name)?.state == :exited and @process(name)?.filters == filters
+    :call(call) => result == strictest_of(filters.map(id => @kernel.filters[id].verdict_for(call)))
+      and @process(name)?.filters == filters
+      and @process(name)?.state == if result == :kill { :killed } else { :running }
+  }
+}
 
 pub fn Simulation.new() -> Simulation { Simulation {} }
 
 // Returns the verdict if the event is a call that was made. `load` is asked once for each policy.
 pub fn Simulation.play<E>(edit self, event: Event, load: fn(Str) -> Filter fails E) -> Verdict? {
+  claim if succeeds {
+    not (old self).is_mistake(event) and @has_played(event, old self, result)
+  }
+
+  claim if fails { (old self).is_mistake(event) or load_filter called }
+  claim every name, _ in old @members {
+    name == event.process or @process(name) == (old self).process(name)
+  }
+
+  // A new policy's name is given the filter that was loaded for that name.
+  claim every policy, id in @policies {
+    (old @policies).has(policy)
+      or (last load_filter(policy) returned filter and identical(@kernel.filters[id], filter))
+  }
+
   match event.action {
     :call(call) => return @call(event.process, call)
     :start => @add_member(event.process, @kernel.start())
     :attach(policy) => {
       pid = @running_pid(event.process)
-      filter = @policies.get_or_insert_by(policy, () => @kernel.load(load(policy)))
+      filter = @policies.get_or_insert_by(policy, () => @kernel.load(load_filter(policy, load)))
       if pid is some(running) { @kernel.attach(running, filter) }
     }
     :fork(child) => {
@@ -48,6 +138,9 @@ pub fn Simulation.play<E>(edit self, event: Event, load: fn(Str) -> Filter fails
   none
 }
 
+// A claim can't name a closure's calls, but it can name this function's.
+fn load_filter<E>(policy: Str, load: fn(Str) -> Filter fails E) -> Filter { load(policy) }
+
 fn Simulation.call(edit self, name: Str, call: Call) -> Verdict? {
   edit member = find_member(edit @members, name)
   if member.pid is some(pid) and @kernel.is_running(pid) {
@@ -62,6 +155,10 @@ fn Simulation.call(edit self, name: Str, call: Call) -> Verdict? {
 
 // A name is never used twice, or starting again under it would look like shedding its filters.
 fn Simulation.add_member(edit self, name: Str, pid: Pid?) {
+  proved require if pid is some(new) {
+    Int(new) < @kernel.processes.size and every _, member in @members { member.pid != new }
+  }
+
   if @members.has(name) {
     fail LineError { message: "there's already a process named {name}" }
   }
