@@ -1,5 +1,6 @@
 // Helpers that the tests of several modules share: a plain reading of the rules, and random
 // policies over a world that's small enough to try every call in it.
+import arrays
 import random
 import ./calls { Args, Call, Verdict, max_number }
 import ./policy_file { PolicyReader }
@@ -116,6 +117,32 @@ pub fn random_wide_policy(edit rng: random.Rng) -> Policy {
   }
 
   Policy(rules, random_verdict(edit rng), line_count)
+}
+
+// For each rule, calls that meet its conditions or just miss one, on both sides of its range's
+// ends.
+pub fn calls_near_rules(edit rng: random.Rng, policy: Policy) -> List<Call> {
+  var calls = List<Call>()
+  for rule in policy.rules {
+    var args: Args = arrays.map([0; 6], _ => random_bits(edit rng))
+    for each in rule.conditions {
+      if each.is_equal { args[each.arg] = (args[each.arg] & ~each.mask) | each.value }
+    }
+
+    for number in [rule.first -% 1, rule.first, rule.last, rule.last +% 1] {
+      calls.push(Call { number, args })
+    }
+
+    for each in rng.sample(rule.conditions, 2) {
+      for change in [0, 1, u64.max_value(), u64(1) << rng.below(64)] {
+        var near = copy args
+        near[each.arg] = each.value +% change
+        calls.push(Call { number: rule.first, args: near })
+      }
+    }
+  }
+
+  calls
 }
 
 // Call 1 is allowed only if its arguments' bits put each pigeon in a hole of its own, with one hole

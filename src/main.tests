@@ -1,9 +1,11 @@
 // These tests run the real main on a simulated machine.
 import random
 import server/scenarios { CommandResult, run_command, write_file }
-import ./fixtures { pigeonhole_policy, random_policy, small_world_calls }
+import ./fixtures { calls_near_rules, deciding_rule, pigeonhole_policy, random_policy }
+import ./fixtures { random_wide_policy, small_world_calls }
+import ./listing { Listing }
 import ./traces { policy_names, random_trace }
-import ./writing { write_policy, write_sample }
+import ./writing { call_words, write_policy, write_sample }
 
 const web_policy = """
   allow 0 1
@@ -93,6 +95,82 @@ test "a mistake is reported with its place" with scenarios {
     expect run_command("build web.policy open")
       == refused(`open:1: expected a call number, but found "allow"`)
     expect run_command("build absent") == refused("absent: no such file or folder")
+  })
+}
+
+test "the printed graph gives the rules' verdicts" (seed: u64, is_wide: Bool) with scenarios {
+  with_tool(() => {
+    var rng = random.new(seed)
+    policy = if is_wide { random_wide_policy(edit rng) } else { random_policy(edit rng) }
+    calls = if is_wide { calls_near_rules(edit rng, policy) } else { small_world_calls() }
+    write_file("p", write_policy(edit rng, policy).text())
+    write_file("s", write_sample(edit rng, calls))
+    flag = if rng.chance(0.5) { " --no-bitmap" } else { "" }
+    output = run_command("build p s --graph{flag}").stdout
+
+    listing = Listing(output)
+    for call in calls {
+      expect listing.follow(call).0 == "{deciding_rule(policy, call).verdict}"
+    }
+
+    nodes = listing.steps.size.with_noun("node", "nodes")
+    depth = listing.depth().with_noun("comparison", "comparisons")
+    expect output.lines()[0] == "graph: {nodes}, at most {depth} deep"
+  })
+}
+
+test "a call's reported comparisons are its steps in the printed graph" (seed: u64) with scenarios {
+  with_tool(() => {
+    var rng = random.new(seed)
+    write_file("p", write_policy(edit rng, random_policy(edit rng)).text())
+    call = rng.choice(small_world_calls()) else panic("there are calls")
+    count = rng.between(1, 999)
+    write_file("s", "{call_words(edit rng, call).join(" ")} x{count}")
+    output = run_command("build p s --graph --no-bitmap").stdout
+
+    (verdict, steps) = Listing(output).follow(call)
+    refusals = if verdict == "allow" or verdict == "log" { 0 } else { count }
+    rows = output.lines().map(line => line.words().list().join(" "))
+    expect rows.has("{call.number} {verdict} {count} {steps}.00")
+    expect rows.has("calls: {count}, refused: {refusals}, comparisons per call: {steps}.00")
+  })
+}
+
+fn unreachable_lines(output: Str) -> List<Int> {
+  output.lines().filter_map(line => {
+    (try (try line.strip_prefix("line ")).strip_suffix(" is unreachable")).to_int()
+  })
+}
+
+test "deleting the lines that are reported changes no verdict" (seed: u64) with scenarios {
+  with_tool(() => {
+    var rng = random.new(seed)
+    written = write_policy(edit rng, random_policy(edit rng))
+    write_file("p", written.text())
+    reported = unreachable_lines(run_command("build p").stdout)
+
+    // They're the lines that decide no call, each once and in order.
+    calls = small_world_calls()
+    deciding = Set.of(calls.map(call => deciding_rule(written.policy, call).line))
+    idle = written.policy.rules.map(rule => rule.line).filter(line => not deciding.has(line))
+    expect reported == Set.of(idle).keys().sorted()
+
+    // A policy needs its default, so that stays, and is all that can be reported again.
+    var kept = List<Text>(), still_idle = List<Int>()
+    for index, line in written.lines {
+      is_reported = reported.has(index + 1)
+      if is_reported and not line.contains("default") { continue }
+      kept.push(line)
+      if is_reported { still_idle.push(kept.size) }
+    }
+
+    write_file("p", kept.join("\n"))
+    output = run_command("build p --graph").stdout
+    expect unreachable_lines(output) == still_idle
+    listing = Listing(output)
+    for call in calls {
+      expect listing.follow(call).0 == "{deciding_rule(written.policy, call).verdict}"
+    }
   })
 }
 
