@@ -91,7 +91,14 @@ pub spec fn first_match(rules: [Rule], call: Call) -> Rule? {
   first_match(rules[..rules.size - 1], call) else if last.matches(call) { last } else { none }
 }
 
-// The same, if the rules are known to apply to the call's number.
+// Lines that don't decide a call can be deleted, even all at once, and the same rule decides it.
+// Filter.new claims that a line which is reported as unreachable decides none.
+pub proof fn idle_lines_can_be_deleted(rules: [Rule], lines: [Int], call: Call) {
+  claim (first_match(rules, call) is some(rule) and lines.has(rule.line))
+    or first_match(rules.filter(rule => not lines.has(rule.line)), call) == first_match(rules, call)
+}
+
+// The first rule that matches, if the rules are known to apply to the call's number.
 pub spec fn first_met(rules: [Rule], args: Args) -> Rule? {
   claim (result is not none) == is_caught(rules, args)
   claim if result is some(rule) { rules.has(rule) }
