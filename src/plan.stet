@@ -261,6 +261,7 @@ fn add_run(
   }
 
   values = needed_values(rules, arg, mask)
+  groups = rules_by_value(rules, arg, mask)
   var cases = List<Case>()
   for at, value in values {
     invariant keeps_outcomes(old switches.list, switches.list)
@@ -273,7 +274,7 @@ fn add_run(
       }
     }
 
-    group = rules_given(rules, Condition { arg, mask, value, is_equal: true })
+    group = groups.get(value) else []
     cases.push(Case { value, target: add_rules(group, otherwise, edit switches) })
   }
 
@@ -295,27 +296,28 @@ fn needed_values(rules: [Rule], arg: ArgIndex, mask: u64) -> List<u64> {
   values
 }
 
-// What's left of the rules once the fact is known to hold.
-fn rules_given(rules: [Rule], fact: Condition) -> List<Rule> {
+// For each value of `arg & mask` that a rule needs, what's left of the rules that need it.
+fn rules_by_value(rules: [Rule], arg: ArgIndex, mask: u64) -> Map<u64, List<Rule>> {
+  proved require every rule in rules { needed_value(rule, arg, mask) is not none }
   claim every args: Args {
-    if fact.holds(args) {
-      first_met(result, args)?.verdict == first_met(rules, args)?.verdict
-    }
+    first_met(result.get(args[arg] & mask) else [], args)?.verdict
+      == first_met(rules, args)?.verdict
   }
 
-  var left = List<Rule>()
+  var groups = Map<u64, List<Rule>>()
   for at, rule in rules {
     invariant every args: Args {
-      if fact.holds(args) {
-        first_met(left, args)?.verdict == first_met(rules[..at], args)?.verdict
-      }
+      first_met(groups.get(args[arg] & mask) else [], args)?.verdict
+        == first_met(rules[..at], args)?.verdict
     }
 
+    value = needed_value(rule, arg, mask) else panic("each rule of a run needs a value")
+    fact = Condition { arg, mask, value, is_equal: true }
     conditions = remaining(rule.conditions, fact) else continue
-    left.push(Rule { ..rule, conditions })
+    groups.get_or_insert(value, []).push(Rule { ..rule, conditions })
   }
 
-  left
+  groups
 }
 
 fn add_rule(rule: Rule, otherwise: Target, edit switches: Switches) -> Target {
