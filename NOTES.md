@@ -20,6 +20,9 @@
 - A policy must have exactly one `default`. It applies last wherever it's written, and is reported
   like any other line if nothing reaches it, though it can't be deleted.
 - A line is unreachable only if it's hidden for all of the calls that it lists.
+- The searches for hidden rules share a budget. Once hard rules have spent it, the later ones get only
+  a short search, and are reported as "may be unreachable" if that doesn't settle them. Such a rule
+  is kept, and isn't known to be safe to delete.
 - A mask of 0, a value with bits outside its mask, and a number such as `0644` are refused as
   mistakes. An errno is from 1 to 4095.
 - A condition with no mask compares all 64 bits, so give a mask for a 32-bit argument.

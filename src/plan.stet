@@ -6,7 +6,7 @@
 part proofs/plan
 
 import ./calls { ArgIndex, Args, Call, Verdict, max_number }
-import ./reach { Reach, default_effort, reach_past }
+import ./reach { Budget, Reach, default_effort, reach_past }
 import ./rules { Condition, Policy, Rule, all_hold, first_match, first_met, remaining }
 import ./switches { Arm, Case, Switch, Switches, Target, add_arm }
 import ./switches { arms_rise, cases_rise_within, keeps_outcomes, outcome, target_for }
@@ -23,8 +23,8 @@ pub fn Plan.new(policy: Policy, effort: Size = default_effort) -> Plan {
       and result.reach_of(rule.line) is not :unreachable
   }
 
-  var switches = Switches(), arms = List<Arm>(), lines = LineReach()
-  add_pieces(policy.rules, 0, max_number, effort, edit switches, edit arms, edit lines)
+  var switches = Switches(), arms = List<Arm>(), lines = LineReach(), budget = Budget(effort)
+  add_pieces(policy.rules, 0, max_number, edit budget, edit switches, edit arms, edit lines)
 
   // allow(slow-guard): one pass over the arms, which are about to be hashed anyway
   root = switches.add(Switch { field: :number, arms })
@@ -63,7 +63,7 @@ fn add_pieces(
   candidates: [Rule],
   first: u32,
   last: u32,
-  effort: Size,
+  edit budget: Budget,
   edit switches: Switches,
   edit arms: List<Arm>,
   edit lines: LineReach,
@@ -89,13 +89,13 @@ fn add_pieces(
 
   rules = rules_within(candidates, first, last)
   if middle_boundary(rules, first, last) is some(boundary) {
-    add_pieces(rules, first, boundary - 1, effort, edit switches, edit arms, edit lines)
-    add_pieces(rules, boundary, last, effort, edit switches, edit arms, edit lines)
+    add_pieces(rules, first, boundary - 1, edit budget, edit switches, edit arms, edit lines)
+    add_pieces(rules, boundary, last, edit budget, edit switches, edit arms, edit lines)
     return
   }
 
   // A call that gets as far as the last reachable rule is sure to match it, so that needs no test.
-  live = live_rules(rules, effort, edit lines)
+  live = live_rules(rules, edit budget, edit lines)
   final = live.last() else panic("a policy has a rule for every call")
   target = add_rules(live[..live.size - 1], :verdict(final.verdict), edit switches)
   prove every call: Call {
@@ -149,7 +149,7 @@ fn middle_boundary(rules: [Rule], first: u32, last: u32) -> u32? {
 }
 
 // Leaves out the rules that are known to be hidden, and records the lines of the others.
-fn live_rules(rules: [Rule], effort: Size, edit lines: LineReach) -> List<Rule> {
+fn live_rules(rules: [Rule], edit budget: Budget, edit lines: LineReach) -> List<Rule> {
   claim every args: Args { first_met(result, args) == first_met(rules, args) }
   claim every rule in result { is_live(lines, rule.line) }
   claim every line: Int {
@@ -158,7 +158,7 @@ fn live_rules(rules: [Rule], effort: Size, edit lines: LineReach) -> List<Rule> 
 
   var live = List<Rule>()
   for rule in rules {
-    reach = reach_past(live, rule.conditions, effort)
+    reach = reach_past(live, rule.conditions, edit budget)
     if reach is :unreachable { continue }
     live.push(rule)
     if lines.get(rule.line) != :reachable { lines[rule.line] = reach }

@@ -11,6 +11,21 @@ pub type Reach = reachable | unreachable | undecided
 // contrived policy could otherwise keep it busy for years.
 pub const default_effort = 5_000_000
 
+// What a policy's searches may spend. Each gets enough for a routine case, and takes any more from
+// a reserve that they all share, so that a thousand hard rules don't each use the full effort.
+pub data Budget { effort: Size, reserve: Size }
+
+const full_searches_in_reserve = 20
+
+pub fn Budget.new(effort: Size) -> Budget {
+  Budget { effort, reserve: effort * full_searches_in_reserve }
+}
+
+// A few passes over the conditions, or many if there are few of them.
+fn routine_effort(obstacles: [Obstacle]) -> Int {
+  10_000 + 4 * obstacles.sum(obstacle => obstacle.size)
+}
+
 // The arguments that we're looking for mustn't meet all of these conditions.
 type Obstacle = List<Condition>
 
@@ -19,7 +34,7 @@ spec fn is_blocked(obstacles: [Obstacle], args: Args) -> Bool {
 }
 
 // This looks only at arguments, so the rules should all apply to the same call number.
-pub fn reach_past(earlier: [Rule], conditions: [Condition], effort: Size) -> Reach {
+pub fn reach_past(earlier: [Rule], conditions: [Condition], edit budget: Budget) -> Reach {
   claim every args: Args {
     if result is :unreachable and all_hold(conditions, args) { is_caught(earlier, args) }
   }
@@ -37,8 +52,13 @@ pub fn reach_past(earlier: [Rule], conditions: [Condition], effort: Size) -> Rea
     }
   }
 
-  var effort_left: Int = effort
-  search(obstacles, edit effort_left)
+  routine = routine_effort(obstacles)
+  limit = min(budget.effort, routine + budget.reserve)
+  var effort_left = limit
+  reach = search(obstacles, edit effort_left)
+  beyond_routine = limit - effort_left - routine
+  budget.reserve -= beyond_routine.clamp(0, budget.reserve)
+  reach
 }
 
 // Each level of recursion settles at least one of the arguments' 384 bits.

@@ -3,9 +3,14 @@ import ./fixtures { meets, parse_policy, pigeonhole_policy, random_conditions, s
 
 // The reach of the last rule before the default.
 fn reach_of_last(text: Str, effort: Size = default_effort) -> Reach {
+  var budget = Budget(effort)
+  spend_on_last(text, edit budget)
+}
+
+fn spend_on_last(text: Str, edit budget: Budget) -> Reach {
   policy = parse_policy(text)
   at = policy.rules.size - 2
-  reach_past(policy.rules[..at], policy.rules[at].conditions, effort)
+  reach_past(policy.rules[..at], policy.rules[at].conditions, edit budget)
 }
 
 fn reach_of(rules: [Str]) -> Reach { reach_of_last(rules.join("\n") + "\ndefault kill") }
@@ -39,8 +44,22 @@ test "a search that runs out of effort says so" {
   expect reach_of_last(pigeonhole_policy(4), effort: 100) == :undecided
 }
 
+test "hard searches use up the reserve, and routine ones don't need it" {
+  hard = pigeonhole_policy(5)
+  routine = "log 1 if arg2 == 7\nlog 1 if arg2 != 7\nallow 1\ndefault kill"
+  var budget = Budget(default_effort)
+  expect spend_on_last(routine, edit budget) == :unreachable and budget == Budget(default_effort)
+  expect spend_on_last(hard, edit budget) == :unreachable
+  cost = Budget(default_effort).reserve - budget.reserve
+
+  budget.reserve = cost + cost / 2
+  expect spend_on_last(hard, edit budget) == :unreachable
+  expect spend_on_last(hard, edit budget) == :undecided and budget.reserve == 0
+  expect spend_on_last(routine, edit budget) == :unreachable
+}
+
 test "the search agrees with trying all arguments" (seed: u64) {
-  var rng = random.new(seed), earlier = List<Rule>()
+  var rng = random.new(seed), earlier = List<Rule>(), budget = Budget(default_effort)
   for line in 0..16 {
     conditions = random_conditions(edit rng, rng.between(1, 3))
     is_reachable = small_world_args().any(args => {
@@ -48,7 +67,7 @@ test "the search agrees with trying all arguments" (seed: u64) {
     })
 
     expected: Reach = if is_reachable { :reachable } else { :unreachable }
-    expect reach_past(earlier, conditions, default_effort) == expected
+    expect reach_past(earlier, conditions, edit budget) == expected
     earlier.push(Rule { line, first: 1, last: 1, conditions, verdict: :log })
   }
 }

@@ -23,6 +23,23 @@ printf '1 9999\n1 10000 x2\n' > long.sample
 "$PROGRAM" build long.policy long.sample > out
 grep -q '^calls: 3, refused: 1,' out
 
+# 1,500 rules that each test three of 200 bits are too hard to search, so the search has to stop.
+awk 'BEGIN { seed = 1
+             for (n = 0; n < 1500; n++) {
+               printf "errno %d 1", n + 1
+               for (k = 0; k < 3; k++) {
+                 seed = seed * 16807 % 2147483647
+                 bit = 2 ^ (seed % 40)
+                 printf " %s arg%d & %.0f %s 0", k ? "and" : "if", int(seed / 40) % 5, bit,
+                        int(seed / 200) % 2 ? "==" : "!="
+               }
+               print ""
+             }
+             print "errno 1 2 if arg0 == 1\nallow 2 if arg0 == 1\ndefault kill" }' > tangled.policy
+timeout 45 "$PROGRAM" build tangled.policy > out
+grep -q '^line 1[0-9]* may be unreachable, but the search gave up$' out
+grep -qx 'line 1502 is unreachable' out  # An ordinary mistake is still found after that.
+
 # A filter still holds after 100,000 generations, each of which attaches one that allows everything.
 echo 'default allow' > open.policy
 awk 'BEGIN { print "start p0\nattach p0 ioctl"
