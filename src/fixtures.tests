@@ -90,6 +90,24 @@ pub fn random_policy(edit rng: random.Rng) -> Policy {
   Policy(rules, random_verdict(edit rng), line_count)
 }
 
+// Many rules whose ranges overlap, and which nearly all have conditions, so that they get sifted.
+pub fn random_crowded_policy(edit rng: random.Rng) -> Policy {
+  var rules = List<Rule>()
+  for line in 0..60 {
+    conditions = random_conditions(edit rng, if rng.chance(0.03) { 0 } else { rng.between(2, 3) })
+    verdict = random_verdict(edit rng)
+    for _ in 0..rng.between(1, 2) {
+      a = rule_edges[rng.below(rule_edges.size)]
+      b = rule_edges[rng.below(rule_edges.size)]
+      first = if rng.chance(0.5) { 0 } else { min(a, b) }
+      last = if rng.chance(0.5) { max_number } else { max(a, b) }
+      rules.push(Rule { line, first, last, conditions, verdict })
+    }
+  }
+
+  Policy(rules, random_verdict(edit rng), 60)
+}
+
 // Numbers of every length, and often one at an end of the range.
 fn random_bits(edit rng: random.Rng) -> u64 {
   [0, u64.max_value(), rng.next(), rng.next() >> rng.below(64)][rng.below(4)]

@@ -8,11 +8,15 @@ part proofs/plan
 import ./calls { ArgIndex, Args, Call, Verdict, max_number }
 import ./reach { Budget, Reach, default_effort, reach_past }
 import ./rules { Condition, Policy, Rule, all_hold, first_match, first_met, remaining }
+import ./sifting { sift }
 import ./switches { Arm, Case, Switch, Switches, Target, add_arm }
 import ./switches { arms_rise, cases_rise_within, keeps_outcomes, outcome, target_for }
 
 // Has an entry for each line that isn't unreachable.
 type LineReach = Map<Int, Reach>
+
+// Sifting is only a shortcut, so it mustn't spend what the pieces' own searches need.
+data Budgets { pieces: Budget, sifting: Budget }
 
 pub type Plan { pub readonly switches: Switches, pub readonly root: Target, lines: LineReach }
 
@@ -23,8 +27,9 @@ pub fn Plan.new(policy: Policy, effort: Size = default_effort) -> Plan {
       and result.reach_of(rule.line) is not :unreachable
   }
 
-  var switches = Switches(), arms = List<Arm>(), lines = LineReach(), budget = Budget(effort)
-  add_pieces(policy.rules, 0, max_number, edit budget, edit switches, edit arms, edit lines)
+  var switches = Switches(), arms = List<Arm>(), lines = LineReach()
+  var budgets = Budgets { pieces: Budget(effort), sifting: Budget(effort / 4) }
+  add_pieces(policy.rules, 0, max_number, Set(), edit budgets, edit switches, edit arms, edit lines)
 
   // allow(slow-guard): one pass over the arms, which are about to be hashed anyway
   root = switches.add(Switch { field: :number, arms })
@@ -58,12 +63,14 @@ pub fn Plan.always_allows(self, number: u32) -> Bool {
     and switch.arms[switch.arm_index(Call { number })].target == :verdict(:allow)
 }
 
-// Adds the arms for the calls numbered `first` to `last`.
+// Adds the arms for the calls numbered `first` to `last`. The lines in `unhidden` are already known
+// to be reachable there.
 fn add_pieces(
   candidates: [Rule],
   first: u32,
   last: u32,
-  edit budget: Budget,
+  take unhidden: Set<Int>,
+  edit budgets: Budgets,
   edit switches: Switches,
   edit arms: List<Arm>,
   edit lines: LineReach,
@@ -89,13 +96,23 @@ fn add_pieces(
 
   rules = rules_within(candidates, first, last)
   if middle_boundary(rules, first, last) is some(boundary) {
-    add_pieces(rules, first, boundary - 1, edit budget, edit switches, edit arms, edit lines)
-    add_pieces(rules, boundary, last, edit budget, edit switches, edit arms, edit lines)
+    kept = sift(rules, first, last, edit unhidden, edit budgets.sifting)
+    add_pieces(
+      kept,
+      first,
+      boundary - 1,
+      copy unhidden,
+      edit budgets,
+      edit switches,
+      edit arms,
+      edit lines,
+    )
+    add_pieces(kept, boundary, last, unhidden, edit budgets, edit switches, edit arms, edit lines)
     return
   }
 
   // A call that gets as far as the last reachable rule is sure to match it, so that needs no test.
-  live = live_rules(rules, edit budget, edit lines)
+  live = live_rules(rules, unhidden, edit budgets.pieces, edit lines)
   final = live.last() else panic("a policy has a rule for every call")
   target = add_rules(live[..live.size - 1], :verdict(final.verdict), edit switches)
   prove every call: Call {
@@ -118,7 +135,7 @@ fn rules_within(rules: [Rule], first: u32, last: u32) -> List<Rule> {
   for at, rule in rules {
     if rule.last < first or last < rule.first { continue }
     within.push(rule)
-    if rule.first <= first and last <= rule.last and rule.conditions.is_empty() {
+    if rule.covers(first, last) and rule.conditions.is_empty() {
       proof later_rules_come_second(rules, at + 1)
       break
     }
@@ -149,7 +166,12 @@ fn middle_boundary(rules: [Rule], first: u32, last: u32) -> u32? {
 }
 
 // Leaves out the rules that are known to be hidden, and records the lines of the others.
-fn live_rules(rules: [Rule], edit budget: Budget, edit lines: LineReach) -> List<Rule> {
+fn live_rules(
+  rules: [Rule],
+  unhidden: Set<Int>,
+  edit budget: Budget,
+  edit lines: LineReach,
+) -> List<Rule> {
   claim every args: Args { first_met(result, args) == first_met(rules, args) }
   claim every rule in result { is_live(lines, rule.line) }
   claim every line: Int {
@@ -158,7 +180,9 @@ fn live_rules(rules: [Rule], edit budget: Budget, edit lines: LineReach) -> List
 
   var live = List<Rule>()
   for rule in rules {
-    reach = reach_past(live, rule.conditions, edit budget)
+    // A line whose own ranges overlap has two rules here, and the first hides the second.
+    is_known = unhidden.has(rule.line) and live.last()?.line != rule.line
+    reach = if is_known { Reach.reachable } else { reach_past(live, rule.conditions, edit budget) }
     if reach is :unreachable { continue }
     live.push(rule)
     if lines.get(rule.line) != :reachable { lines[rule.line] = reach }

@@ -1,6 +1,7 @@
 import random
 import ./calls { Call, Verdict }
-import ./fixtures { deciding_rule, parse_policy, random_policy, small_world_calls }
+import ./fixtures { deciding_rule, parse_policy, random_crowded_policy, random_policy }
+import ./fixtures { small_world_calls }
 
 fn Plan.follow(self, call: Call) -> Verdict {
   var target = @root
@@ -17,18 +18,22 @@ fn Plan.follow(self, call: Call) -> Verdict {
   }
 }
 
-test "the switches agree with the rules, even if the search gives up" (seed: u64, is_lazy: Bool) {
+test "the switches agree with the rules, even if the search gives up" (
+  seed: u64,
+  is_lazy: Bool,
+  is_crowded: Bool,
+) {
   var rng = random.new(seed)
-  policy = random_policy(edit rng)
+  policy = if is_crowded { random_crowded_policy(edit rng) } else { random_policy(edit rng) }
   plan = Plan(policy, if is_lazy { rng.below(8) } else { default_effort })
   for call in small_world_calls() {
     expect plan.follow(call) == deciding_rule(policy, call).verdict
   }
 }
 
-test "a line is unreachable exactly when it decides no call" (seed: u64) {
+test "a line is unreachable exactly when it decides no call" (seed: u64, is_crowded: Bool) {
   var rng = random.new(seed)
-  policy = random_policy(edit rng)
+  policy = if is_crowded { random_crowded_policy(edit rng) } else { random_policy(edit rng) }
   plan = Plan(policy)
   hurried = Plan(policy, rng.below(8))
   deciding = Set.of(small_world_calls().map(call => deciding_rule(policy, call).line))

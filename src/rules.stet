@@ -81,6 +81,8 @@ pub spec fn all_hold(conditions: [Condition], args: Args) -> Bool {
 // of a policy that lists several numbers or ranges becomes one Rule for each.
 pub data Rule { line: Int, first: u32, last: u32, conditions: List<Condition>, verdict: Verdict }
 
+pub fn Rule.covers(self, first: u32, last: u32) -> Bool { @first <= first and last <= @last }
+
 pub spec fn Rule.matches(self, call: Call) -> Bool {
   @first <= call.number <= @last and all_hold(@conditions, call.args)
 }

@@ -23,6 +23,19 @@ printf '1 9999\n1 10000 x2\n' > long.sample
 "$PROGRAM" build long.policy long.sample > out
 grep -q '^calls: 3, refused: 1,' out
 
+# 2,000 nested ranges cut the calls into 4,000 pieces, which mustn't each compare every two rules.
+# In the second policy, each rule from the 1,001st is a repeat.
+for values in 2000 1000; do
+  awk -v values=$values 'BEGIN { for (n = 0; n < 2000; n++)
+                                   print "errno", n + 1, n "-" 5000 - n, "if arg0 ==", n % values
+                                 print "default kill" }' > nested.policy
+  printf '999 999 x4\n998 999 x3\n4001 999 x2\n4002 999\n' > nested.sample
+  timeout 15 "$PROGRAM" build nested.policy nested.sample > out
+  [ "$(grep -c unreachable out)" = $((2000 - values)) ]
+  [ "$(awk '$1 ~ /^[0-9]/ { printf "%s %s, ", $1, $2 }' out)" \
+    = '999 errno, 998 kill, 4001 errno, 4002 kill, ' ]
+done
+
 # 1,500 rules that each test three of 200 bits are too hard to search, so the search has to stop.
 awk 'BEGIN { seed = 1
              for (n = 0; n < 1500; n++) {
