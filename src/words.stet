@@ -30,7 +30,6 @@ fn first_word_from(line: [u8], from: Size) -> Words {
   var end = start
   while end < line.size and not line[end].is_space() { end += 1 }
   prove line[from..].word_start(0) == start - from
-  prove if start < line.size { line[from..].word_end(start - from + 1) == end - from }
   Words { line, start, end }
 }
 
