@@ -15,6 +15,8 @@
 4. With several filters attached, the strictest verdict wins.
 5. Neither a process nor its children can shed a filter.
 6. A rule that's reported as unreachable decides no call, so I can safely delete it.
+7. A filter is built from every range and condition that I wrote, or else my policy is refused.
+8. Following the `--graph` listing by hand gives the verdict that's enforced.
 
 ## Other rules
 - A policy must have exactly one `default`. It applies last wherever it's written, and is reported

@@ -65,37 +65,78 @@ that can't be read or has a mistake.
 
 ## What's proved
 
-For every policy, sample and call, once the files have been read:
+**Reading a policy**, from the bytes of each line:
+- The reader takes from a line exactly the verdict, ranges and conditions that it has, and keeps the
+  rules in order with the default last. It refuses a line only if that's a mistake or a second default
+  (`PolicyReader`). What a line means is written out separately, in src/grammar.stet.
+
+**Building a filter**, for every policy, sample and call:
 - A filter gives the verdict of the first rule that matches, whatever the sample, and with or without
   its bitmap (`Filter.new`, `Filter.decide`).
-- A line that the builder finds unreachable decides no call (`Filter.new`).
-- The kernel's verdict is the strictest of those that the process's filters give. No filter can undo
-  another's refusal, and the process dies exactly when one of them says `kill` (`Kernel.call`).
-- A child starts with its parent's filters, and no operation of the kernel changes a filter or takes
-  one from a process (`Kernel.fork`, and the claims on `Kernel`).
+- A line that the builder finds unreachable decides no call (`Filter.new`), and deleting such lines,
+  even all at once, changes no verdict (`idle_lines_can_be_deleted`). The default has to stay.
 
-The proofs don't rule out a panic. That the graph has no cycle is checked as each node is added.
+**The kernel:**
+- A call gets `kill` if any of the process's filters says so, or else `trap`, or else the oldest
+  filter's errno among those that give one, or else `log`, or else `allow`. The process dies exactly
+  when that's `kill` (`Kernel.call`). So a newer filter never loosens a verdict, or swaps one errno
+  for another (`newer_filters_never_loosen`).
+- `start` makes a new process with no filters, and `fork` a new one with its parent's. `attach` adds
+  just the filter that it's given. No operation touches any other process, changes a filter, takes one
+  from a process or revives a process that has ended (the claims on `Kernel` and its methods).
+
+**Playing a trace**, once a line has been read as an event:
+- A name always means the same process, which no other name shares, and which keeps its filters. A
+  policy's name always means the filter that was loaded for that name (the claims on `Simulation`).
+- An event does to the process that it names what the table above says, and nothing to the others. A
+  forked name gets its parent's filters, and a call gets the verdict that wins among its name's
+  filters. A killed process makes no calls, and its later children never run (`Simulation.play`).
+
+The proofs don't rule out a panic, and say nothing of time or memory. That the graph has no cycle is
+checked as each node is added.
 
 ## What's only tested
-- Reading the three formats, matching a trace's names to processes and filters, and the reports,
-  including their counts of comparisons.
+- Splitting files into lines and numbering them, finding NAME.policy and NAME.sample, reading samples
+  and traces, and passing each step's result to the next in main. Drawn policies, samples and traces
+  go through the real main, and `run`'s output is compared with a model that keeps a list of policies
+  for each name. That also covers when a trace's event is refused as coming after an `exit`.
+- Everything that's printed. For drawn policies, a test follows the `--graph` listing and compares its
+  verdicts with the rules', and another deletes the lines reported as unreachable and does the same.
+  `build`'s counts of nodes and comparisons are checked against the listing. `run`'s counts of
+  comparisons, and the printed size of the bitmap, have only fixed examples.
 - That every unreachable line is found, and that the bitmap has every low call that's always allowed.
   Both are compared with trying all calls, on random policies over a few bits. Finding hidden rules
   is NP-hard, so on a contrived policy the search can give up. It then says so and keeps the rule.
 - That frequent calls come first and the graph is small. The layout is a heuristic, and not optimal.
-- That the verdicts rank in the order given above, and which of two different errnos is returned.
 
 ## Speed
 
-On one core, 100,000 rules on separate calls build in 0.3 s, and a trace of 10 million calls plays in
-1.2 s. A sample is held in memory, at 64 bytes a line. Building takes time quadratic in the rules that
-apply to one call number, which is 0.6 s for 10,000.
+On one core, a trace of 10 million calls plays in about a second. A sample is held in memory, at 64
+bytes a line. Building takes:
+
+| Policy | Time | Memory |
+|-|-:|-:|
+| 100,000 rules on separate calls | 0.2 s | 70 MB |
+| 10,000 values of one argument, on one call | 0.2 s | 8 MB |
+| 2,000 nested ranges, each with its own value of one argument | 1 s | 170 MB |
+| The same, alternating between two arguments, which makes 2 million nodes | 3 s | 900 MB |
+| 1,500 rules on one call, each testing three random bits of 200 | 3 s | 7 MB |
+| 10,000 of those | 18 s | 14 MB |
+
+The rules' ranges cut the call numbers into pieces, and each piece is built from all the rules that
+apply to it. So overlapping ranges take quadratic time and memory. The search for hidden rules is also
+quadratic in the rules that apply to one call. It's shared between pieces where it can be, but a rule
+that it can't settle for many at once is searched for in each, so the worst case is cubic.
+
+Hard searches share a budget of a few seconds for the whole policy. The last two policies spend it,
+and most of their lines are reported as "may be unreachable". That never affects a verdict.
 
 ## The code
 
 | Files in src/ | Job |
 |-|-|
-| rules, reach | What rules mean, and the search for hidden ones |
+| grammar, rules | What a policy's lines and its rules mean, which the claims refer to |
+| reach, sifting | The search for hidden rules |
 | plan, switches | Rules become shared many-way switches, with no regard to traffic |
 | layout, graph | The sample orders each switch's comparisons |
 | bitmap, filter, kernel | Enforcing them |
