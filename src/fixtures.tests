@@ -1,6 +1,5 @@
 // Helpers that the tests of several modules share: a plain reading of the rules, and random
 // policies over a world that's small enough to try every call in it.
-import arrays
 import random
 import ./calls { Args, Call, Verdict, max_number }
 import ./policy_file { PolicyReader }
@@ -142,7 +141,8 @@ pub fn random_wide_policy(edit rng: random.Rng) -> Policy {
 pub fn calls_near_rules(edit rng: random.Rng, policy: Policy) -> List<Call> {
   var calls = List<Call>()
   for rule in policy.rules {
-    var args: Args = arrays.map([0; 6], _ => random_bits(edit rng))
+    var args: Args = [0; 6]
+    for edit arg in args { arg = random_bits(edit rng) }
     for each in rule.conditions {
       if each.is_equal { args[each.arg] = (args[each.arg] & ~each.mask) | each.value }
     }
