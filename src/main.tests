@@ -98,6 +98,14 @@ test "a mistake is reported with its place" with scenarios {
   })
 }
 
+test "a rule isn't lost in a comment that ends with a bare CR" with scenarios {
+  with_tool(() => {
+    write_file("p", "default allow\n# No new programs.\rkill 59\n")
+    expect run_command("build p")
+      == refused("p:2: there's a line break here that isn't LF or CR LF")
+  })
+}
+
 test "the printed graph gives the rules' verdicts" (seed: u64, is_wide: Bool) with scenarios {
   with_tool(() => {
     var rng = random.new(seed)
