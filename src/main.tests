@@ -5,7 +5,7 @@ import ./fixtures { calls_near_rules, deciding_rule, pigeonhole_policy, random_p
 import ./fixtures { random_wide_policy, small_world_calls }
 import ./listing { Listing }
 import ./traces { policy_names, random_trace }
-import ./writing { call_words, write_policy, write_sample }
+import ./writing { add_line, call_words, write_policy, write_sample }
 
 const web_policy = """
   allow 0 1
@@ -103,6 +103,55 @@ test "a rule isn't lost in a comment that ends with a bare CR" with scenarios {
     write_file("p", "default allow\n# No new programs.\rkill 59\n")
     expect run_command("build p")
       == refused("p:2: there's a line break here that isn't LF or CR LF")
+  })
+}
+
+// All that Unicode says must start a new line.
+const line_endings: List<Text> = [
+  "\n",
+  "\r\n",
+  "\r",
+  "\u{b}",
+  "\u{c}",
+  "\u{85}",
+  "\u{2028}",
+  "\u{2029}",
+]
+
+test "what looks like two lines is read as two, or else refused" (seed: u64) with scenarios {
+  with_tool(() => {
+    var rng = random.new(seed), trace: List<Text> = ["start a", "attach a p"]
+    calls = rng.sample(small_world_calls(), 9)
+    for call in calls {
+      add_line(edit rng, edit trace, ["call", "a"] + call_words(edit rng, call))
+    }
+
+    files: List<(Text, Text)> = [
+      ("./p.policy", write_policy(edit rng, random_policy(edit rng)).text()),
+      ("./p.sample", write_sample(edit rng, calls) + "\n0"),
+      ("t", trace.join("\n")),
+    ]
+
+    for (name, text) in files { write_file(name, text) }
+    for (name, text) in files {
+      lines = "# A heading\n{text}".lines().filter(line => not line.is_blank())
+      write_file(name, lines.join("\n"))
+      plain = run_command("run . t")
+      expect plain.exit_code == 0
+
+      at = rng.between(1, lines.size - 1)
+      for ending in line_endings {
+        write_file(name, lines[..at].join("\n") + ending + lines[at..].join("\n"))
+        result = run_command("run . t")
+        if ending.ends_with("\n") {
+          expect result == plain
+        } else {
+          expect result.exit_code == 2 and result.stderr.starts_with("sysfilter: {name}:{at}: ")
+        }
+      }
+
+      write_file(name, text)
+    }
   })
 }
 
