@@ -25,6 +25,8 @@
 - The searches for hidden rules share a budget. Once hard rules have spent it, the later ones get only
   a short search, and are reported as "may be unreachable" if that doesn't settle them. Such a rule
   is kept, and isn't known to be safe to delete.
+- A line ends with LF or CR LF. One that has another kind of break inside it, such as a bare CR, a form
+  feed or U+2028, is a mistake, even in a comment.
 - A mask of 0, a value with bits outside its mask, and a number such as `0644` are refused as
   mistakes. An errno is from 1 to 4095.
 - A condition with no mask compares all 64 bits, so give a mask for a 32-bit argument.

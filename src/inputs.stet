@@ -12,10 +12,24 @@ pub fn each_line<E>(path: Path, handle: fn(Int, [u8]) fails LineError | E) {
   var line = 0
   io.reader(path).each_line(text => {
     line += 1
+    if has_inner_break(text) {
+      fail LineError { message: "there's a line break here that isn't LF or CR LF" }
+    }
+
     handle(line, text)
   }) catch LineError(e) {
     fail BadInput { message: "{path}:{line}: {e.message}" }
   }
+}
+
+const ascii_breaks = ascii_set("\r\u{b}\u{c}")
+const wide_breaks: List<Text> = ["\u{85}", "\u{2028}", "\u{2029}"]
+
+// Some editors start a new line at these and others don't, so what looks like a rule could be part
+// of a comment. Blanks at the ends of a line can't hide anything.
+fn has_inner_break(line: [u8]) -> Bool {
+  line.trim().find_in(ascii_breaks) is not none
+    or (not line.is_ascii() and wide_breaks.any(each => line.contains(each)))
 }
 
 pub fn read_policy(path: Path) -> Policy {

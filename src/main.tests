@@ -106,6 +106,13 @@ test "a rule isn't lost in a comment that ends with a bare CR" with scenarios {
   })
 }
 
+test "a byte-order mark, a page break and spare CRs at a line's end do no harm" with scenarios {
+  with_tool(() => {
+    write_file("p", "\u{feff}allow 1\r\r\n\u{c}\n\u{c}allow 1 # à la ‘carte’\r\ndefault kill\r")
+    expect run_command("build p").stdout.ends_with("bitmap: 1 call\nline 3 is unreachable\n")
+  })
+}
+
 // All that Unicode says must start a new line.
 const line_endings: List<Text> = [
   "\n",
