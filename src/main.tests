@@ -77,6 +77,19 @@ test "the sample may be missing, empty or vast" with scenarios {
   })
 }
 
+test "rules about other flags don't stop a hidden line from being found" with scenarios {
+  with_tool(() => {
+    var policy = ""
+    for bit in 0..40 by 2 {
+      policy.add("kill 56 if arg0 & {1 << bit} != 0 and arg0 & {2 << bit} != 0\n")
+    }
+
+    for mode in 0..8 { policy.add("allow 56 if arg1 & 7 == {mode}\n") }
+    write_file("p", policy + "errno 1 56\ndefault trap")
+    expect run_command("build p").stdout.lines()[2..] == ["line 29 is unreachable"]
+  })
+}
+
 test "a rule that's too hard to settle is kept, and reported" with scenarios {
   with_tool(() => {
     write_file("p", pigeonhole_policy(7))
