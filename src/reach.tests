@@ -71,3 +71,43 @@ test "the search agrees with trying all arguments" (seed: u64) {
     earlier.push(Rule { line, first: 1, last: 1, conditions, verdict: :log })
   }
 }
+
+// Rules on the arguments that the small world doesn't use, which one setting of those gets past. A
+// few test the small world's bits as well.
+fn bystanders(edit rng: random.Rng) -> List<Rule> {
+  way_past = List.filled_by(6, _ => rng.next())
+  List.filled_by(rng.between(30, 80), _ => {
+    var conditions = List.filled_by(2, at => {
+      arg = u8(rng.between(1, 4))
+      mask = u64(1) << rng.below(64)
+      value = if at == 0 { ~way_past[arg] } else { rng.next() }
+      Condition { arg, mask, value: value & mask, is_equal: true }
+    })
+
+    if rng.chance(0.2) { conditions.append(random_conditions(edit rng, 1)) }
+    rng.shuffle(edit conditions)
+    Rule { line: 0, first: 1, last: 1, conditions, verdict: :kill }
+  })
+}
+
+test "rules that have no part in hiding a rule don't change the search's answer" (seed: u64) {
+  var rng = random.new(seed), earlier = bystanders(edit rng), uncaught = small_world_args()
+
+  // Each rule catches a few more of the small world's arguments, until none are left.
+  while rng.choice(uncaught) is some(args) {
+    var budget = Budget(default_effort)
+    conditions = random_conditions(edit rng, rng.between(0, 2))
+    is_reachable = uncaught.any(each => meets(conditions, each))
+    expected: Reach = if is_reachable { :reachable } else { :unreachable }
+    expect reach_past(earlier, conditions, edit budget) == expected
+
+    narrow = random_conditions(edit rng, 2)
+      .map(each => Condition { ..each, value: args[each.arg] & each.mask, is_equal: true })
+    rule = Rule { line: 0, first: 1, last: 1, conditions: narrow, verdict: :log }
+    earlier.insert(rng.between(0, earlier.size), rule)
+    uncaught.retain(each => not meets(narrow, each))
+  }
+
+  var budget = Budget(default_effort)
+  expect reach_past(earlier, [], edit budget) == :unreachable
+}
