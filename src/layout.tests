@@ -73,3 +73,11 @@ test "a lone call number takes one node, and two take two" {
   expect graph_for(parse_policy("allow 7\ndefault kill"), []).nodes.size == 1
   expect graph_for(parse_policy("allow 7 20\ndefault kill"), []).nodes.size == 2
 }
+
+test "a common value isn't tested for if one test would settle every call" {
+  policy = parse_policy("kill any if arg0 == 1\ndefault allow")
+  commonest = Call { number: 41 }
+  other = Call { number: 41, args: [2, 0, 0, 0, 0, 0] }
+  graph = graph_for(policy, [(commonest, 55), (other, 45)])
+  expect graph.decide(commonest).comparisons == 1 and graph.decide(other).comparisons == 1
+}
