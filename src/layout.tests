@@ -81,3 +81,20 @@ test "a common value isn't tested for if one test would settle every call" {
   graph = graph_for(policy, [(commonest, 55), (other, 45)])
   expect graph.decide(commonest).comparisons == 1 and graph.decide(other).comparisons == 1
 }
+
+fn total_comparisons(graph: Graph, sample: [(Call, Int)]) -> Int {
+  sample.sum(((call, count)) => count * graph.decide(call).comparisons)
+}
+
+test "a sample never makes its own traffic slower than no sample would" (seed: u64) {
+  var rng = random.new(seed)
+  policy = random_policy(edit rng)
+  calls = small_world_calls()
+  unshaped = graph_for(policy, [])
+  for _ in 0..20 {
+    sample =
+      rng.sample(calls, rng.between(1, 30)).map(call => (call, rng.between(1, 1 << rng.below(12))))
+    expect total_comparisons(graph_for(policy, sample), sample)
+      <= total_comparisons(unshaped, sample)
+  }
+}
