@@ -36,7 +36,8 @@ pub fn lay_out(plan: Plan, profile: Profile) -> Graph {
       }
     }
 
-    entries.push(add_tree(switch.field, weigh(switch, profile.hits[position], entries), edit nodes))
+    choices = best_weighing(switch, profile.hits[position], entries)
+    entries.push(add_tree(switch.field, choices, edit nodes))
   }
 
   Graph(nodes, entry_of(plan.root, entries))
@@ -47,8 +48,8 @@ fn entry_of(target: Target, entries: [Target]) -> Target {
   if target is :step(position) { entries[position] } else { target }
 }
 
-// An arm whose target is a node, and no longer a switch.
-data Choice { first: u64, last: u64, target: Target, weight: F64 }
+// An arm whose target is a node, and no longer a switch. Its weight shapes the tree.
+data Choice { first: u64, last: u64, target: Target, hits: F64, weight: F64 }
 
 spec fn choices_rise(choices: [Choice]) -> Bool {
   every j in 0..choices.size {
@@ -59,7 +60,17 @@ spec fn choices_rise(choices: [Choice]) -> Bool {
 // This much more weight is spread evenly, so that calls that the sample missed stay near the top.
 const unseen_share = 1.0 / 16.0
 
-fn weigh(switch: Switch, hits: [F64], entries: [Target]) -> List<Choice> {
+// The layout is only a heuristic, so the sample shapes a switch only if that helps its own calls.
+fn best_weighing(switch: Switch, hits: [F64], entries: [Target]) -> List<Choice> {
+  proved require arms_rise(switch.arms)
+
+  shaped = weigh(switch, hits, entries, is_shaped: true)
+  if hits.sum() == 0.0 { return shaped }
+  even = weigh(switch, hits, entries, is_shaped: false)
+  if sample_cost(shaped) < sample_cost(even) { shaped } else { even }
+}
+
+fn weigh(switch: Switch, hits: [F64], entries: [Target], is_shaped: Bool) -> List<Choice> {
   claim result.size == switch.arms.size
   claim every at, arm in switch.arms {
     result[at].first == arm.first
@@ -67,14 +78,27 @@ fn weigh(switch: Switch, hits: [F64], entries: [Target]) -> List<Choice> {
       and result[at].target == entry_of(arm.target, entries)
   }
 
-  base = max(hits.sum(), 1.0) * unseen_share / F64(hits.size)
+  trust = if is_shaped { 1.0 } else { 0.0 }
+  base = max(trust * hits.sum(), 1.0) * unseen_share / F64(hits.size)
   var choices = List<Choice>()
   for at, arm in switch.arms {
     Arm { first, last, target } = arm
-    choices.push(Choice { first, last, target: entry_of(target, entries), weight: base + hits[at] })
+    weight = base + trust * hits[at]
+    choices.push(Choice { first, last, target: entry_of(target, entries), hits: hits[at], weight })
   }
 
   choices
+}
+
+// How many comparisons the sample's calls would make in the tree that add_tree builds.
+fn sample_cost(choices: [Choice]) -> F64 {
+  proved require choices_rise(choices)
+
+  hits = choices.sum(choice => choice.hits)
+  if choices.size < 2 or hits == 0.0 { return 0.0 }
+  if value_to_pick_out(choices) is some(at) { return hits + sample_cost(without(choices, at)) }
+  split = balanced_split(choices)
+  hits + sample_cost(choices[..split]) + sample_cost(choices[split..])
 }
 
 // Adds comparisons that choose the target for any value that's in one of the choices.
@@ -147,6 +171,7 @@ fn without(choices: [Choice], at: Size) -> List<Choice> {
   if 0 < at < rest.size and rest[at - 1].target == rest[at].target {
     after = rest.remove(at)
     rest[at - 1].last = after.last
+    rest[at - 1].hits += after.hits
     rest[at - 1].weight += after.weight
   }
 

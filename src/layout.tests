@@ -80,13 +80,16 @@ test "a common value isn't tested for if one test would settle every call" {
   other = Call { number: 41, args: [2, 0, 0, 0, 0, 0] }
   graph = graph_for(policy, [(commonest, 55), (other, 45)])
   expect graph.decide(commonest).comparisons == 1 and graph.decide(other).comparisons == 1
+  expect graph_for(policy, [(commonest, 1)]).nodes.size == 1
 }
 
 fn total_comparisons(graph: Graph, sample: [(Call, Int)]) -> Int {
   sample.sum(((call, count)) => count * graph.decide(call).comparisons)
 }
 
-test "a sample never makes its own traffic slower than no sample would" (seed: u64) {
+// This holds for each switch. It could fail for a whole graph in which two different switches come
+// out as the same nodes only when there's no sample, but that takes a contrived policy.
+test "a sample doesn't make its own traffic slower than no sample would" (seed: u64) {
   var rng = random.new(seed)
   policy = random_policy(edit rng)
   calls = small_world_calls()
