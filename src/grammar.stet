@@ -1,6 +1,6 @@
 // What the words of a policy's line mean. The reader is proved to agree with this, so it mustn't
-// call the reader's code. Each function returns none for words that are a mistake.
-import ./calls { ArgIndex, Errno, Verdict, all_bits, max_number }
+// use the reader's code or its constants. Each function returns none for words that are a mistake.
+import ./calls { ArgIndex, Errno, Verdict }
 import ./rules { Condition, Rule }
 
 pub spec fn words_of(line: [u8]) -> [[u8]] { line.cut('#').0.word_list() }
@@ -41,11 +41,11 @@ pub spec fn after_verdict(words: [[u8]]) -> [[u8]] {
 }
 
 pub spec fn range_of(word: [u8]) -> (u32, u32)? {
-  if word == "any" { return (0, max_number) }
+  if word == "any" { return (0, u32.max_value()) }
   (before, after) = word.cut('-')
   first = try number_of(before)
   last = try number_of(after else before)
-  if first <= last <= max_number { (u32(first), u32(last)) } else { none }
+  if first <= last <= u32.max_value() { (u32(first), u32(last)) } else { none }
 }
 
 // All of the words have to be conditions. `joiner` comes before the first, and "and" before others.
@@ -63,7 +63,7 @@ pub spec fn condition_of(words: [[u8]]) -> Condition? {
   size = condition_size(words)
   if words.size < size { return none }
   arg = try arg_of(words[0])
-  mask = if size == 5 { try number_of(words[2]) } else { all_bits }
+  mask = if size == 5 { try number_of(words[2]) } else { u64.max_value() }
   relation = words[size - 2]
   value = try number_of(words[size - 1])
   if relation != "==" and relation != "!=" { return none }

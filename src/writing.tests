@@ -1,7 +1,7 @@
 // Writes policies and calls as text, in any of the ways that a person might. It shares no code with
 // the readers, so that tests can check them against it.
 import random
-import ./calls { Call, Verdict, all_bits, max_number }
+import ./calls { Call, Verdict }
 import ./rules { Condition, Policy, Rule }
 
 // A policy's file, and what it means. The rules have the numbers of their lines in that file.
@@ -83,14 +83,14 @@ fn verdict_words(edit rng: random.Rng, verdict: Verdict) -> List<Text> {
 }
 
 fn range_word(edit rng: random.Rng, first: u32, last: u32) -> Text {
-  if first == 0 and last == max_number and rng.chance(0.7) { return "any" }
+  if first == 0 and last == u32.max_value() and rng.chance(0.7) { return "any" }
   if first == last and rng.chance(0.8) { return number_word(edit rng, first) }
   "{number_word(edit rng, first)}-{number_word(edit rng, last)}"
 }
 
 fn condition_words(edit rng: random.Rng, condition: Condition) -> List<Text> {
   var words: List<Text> = ["arg{condition.arg}"]
-  if condition.mask != all_bits or rng.chance(0.2) {
+  if condition.mask != u64.max_value() or rng.chance(0.2) {
     words.append(["&", number_word(edit rng, condition.mask)])
   }
 
