@@ -10,7 +10,11 @@ import ./words { LineError, Words, parse_call_number }
 
 pub type PolicyReader { rules: List<Rule> = [], fallback: (Verdict, Int)? = none }
 
-pub fn PolicyReader.new() -> PolicyReader { PolicyReader {} }
+pub fn PolicyReader.new() -> PolicyReader {
+  claim result.rules.is_empty() and result.fallback is none
+
+  PolicyReader {}
+}
 
 pub fn PolicyReader.add_line(edit self, line: Int, text: [u8]) {
   // A line adds exactly what it says, and is refused only if it's a mistake or a second default.

@@ -98,7 +98,11 @@ spec fn Simulation.has_played(self, event: Event, before: Simulation, result: Ve
   }
 }
 
-pub fn Simulation.new() -> Simulation { Simulation {} }
+pub fn Simulation.new() -> Simulation {
+  claim result.members.is_empty() and result.policies.is_empty()
+
+  Simulation {}
+}
 
 // Returns the verdict if the event is a call that was made. `load` is asked once for each policy.
 pub fn Simulation.play<E>(edit self, event: Event, load: fn(Str) -> Filter fails E) -> Verdict? {
@@ -106,9 +110,19 @@ pub fn Simulation.play<E>(edit self, event: Event, load: fn(Str) -> Filter fails
     not (old self).is_mistake(event) and @has_played(event, old self, result)
   }
 
-  claim if fails { (old self).is_mistake(event) or load_filter called }
+  claim if fails { (old self).is_mistake(event) or load_filter failed }
   claim every name, _ in old @members {
     name == event.process or @process(name) == (old self).process(name)
+  }
+
+  // Only `start` and `fork` use up a name, and only its own `exit` ends its events.
+  claim if succeeds {
+    every name, member in @members {
+      is_named = name == event.process
+      ((old @members).has(name) or is_named or event.action == :fork(name))
+        and member.has_exited
+          == ((old @members).get(name)?.has_exited == true or (is_named and event.action is :exit))
+    }
   }
 
   // A new policy's name is given the filter that was loaded for that name.
