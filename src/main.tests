@@ -1,9 +1,11 @@
 // These tests run the real main on a simulated machine.
 import random
 import server/scenarios { CommandResult, run_command, write_file }
+import ./calls { Call }
 import ./fixtures { calls_near_rules, deciding_rule, pigeonhole_policy, random_policy }
-import ./fixtures { random_wide_policy, small_world_calls }
+import ./fixtures { random_wide_policy, small_world_args, small_world_calls }
 import ./listing { Listing }
+import ./rules { Policy }
 import ./traces { policy_names, random_trace }
 import ./writing { add_line, call_words, write_policy, write_sample }
 
@@ -359,5 +361,61 @@ test "run agrees with a model that keeps a list of policies for each name" (seed
       expect result.stdout.first_bytes(reports.size) == reports
       expect result.stdout.trim_prefix(reports).lines().map(without_last_word) == trace.summary()
     }
+  })
+}
+
+fn is_in_bitmap(policy: Policy, number: u32) -> Bool {
+  number < 1024
+    and small_world_args()
+      .all(args => deciding_rule(policy, Call { number, args }).verdict == :allow)
+}
+
+test "the printed bitmap counts the low calls that are always allowed" (seed: u64) with scenarios {
+  with_tool(() => {
+    var rng = random.new(seed)
+    policy = random_policy(edit rng)
+    write_file("p", write_policy(edit rng, policy).text())
+
+    // No rule starts or ends inside one of these spans.
+    spans: List<(u32, Int)> = [
+      (0, 1),
+      (1, 1),
+      (2, 1),
+      (3, 1),
+      (4, 59),
+      (63, 1),
+      (64, 1),
+      (65, 958),
+      (1023, 1),
+    ]
+    count = spans.sum(((first, size)) => if is_in_bitmap(policy, first) { size } else { 0 })
+    expect run_command("build p").stdout.lines()[1] == "bitmap: {count.with_noun("call", "calls")}"
+  })
+}
+
+test "run's comparisons are a call's steps in each printed graph" (seed: u64, has_bitmap: Bool)
+    with scenarios {
+  with_tool(() => {
+    var rng = random.new(seed), trace = "start a\n", comparisons = 0, is_killed = false
+    flag = if has_bitmap { "" } else { " --no-bitmap" }
+    calls = small_world_calls()
+    call = calls[rng.below(calls.size)]
+    for name in policy_names {
+      policy = random_policy(edit rng)
+      write_file("{name}.policy", write_policy(edit rng, policy).text())
+      write_file("{name}.sample", write_sample(edit rng, calls))
+      trace.add("attach a {name}\n")
+      if is_killed or (has_bitmap and is_in_bitmap(policy, call.number)) { continue }
+
+      output = run_command("build {name}.policy {name}.sample --graph{flag}").stdout
+      (verdict, steps) = Listing(output).follow(call)
+      comparisons += steps
+      is_killed = verdict == "kill"
+    }
+
+    write_file("t", trace + "call a {call_words(edit rng, call).join(" ")}")
+    output = run_command("run . t{flag}").stdout
+    expect output.contains(" {comparisons}.00\ncalls: 1, ")
+    expect output.ends_with("comparisons per call: {comparisons}.00\n")
   })
 }
