@@ -61,7 +61,7 @@ A **trace** has one of these on each line:
 | `exit PROCESS` | It ends |
 
 Both commands exit with 0 even if they report refusals or unreachable rules, and with 2 for a file
-that can't be read or has a mistake.
+that can't be read or has a mistake, or for output that can't be written.
 
 ## What's proved
 
@@ -91,6 +91,8 @@ that can't be read or has a mistake.
 - An event does to the process that it names what the table above says, and nothing to the others. A
   forked name gets its parent's filters, and a call gets the verdict that wins among its name's
   filters. A killed process makes no calls, and its later children never run (`Simulation.play`).
+- An event is refused only if its process is unknown or has had its `exit`, its new name is taken, or
+  its policy fails to load (`Simulation.play`).
 
 The proofs don't rule out a panic, and say nothing of time or memory. That the graph has no cycle is
 checked as each node is added.
@@ -99,15 +101,18 @@ checked as each node is added.
 - Splitting files into lines and numbering them, finding NAME.policy and NAME.sample, reading samples
   and traces, and passing each step's result to the next in main. Drawn policies, samples and traces
   go through the real main, and `run`'s output is compared with a model that keeps a list of policies
-  for each name. That also covers when a trace's event is refused as coming after an `exit`.
+  for each name. Each kind of line break is tried in each kind of file.
 - Everything that's printed. For drawn policies, a test follows the `--graph` listing and compares its
   verdicts with the rules', and another deletes the lines reported as unreachable and does the same.
-  `build`'s counts of nodes and comparisons are checked against the listing. `run`'s counts of
-  comparisons, and the printed size of the bitmap, have only fixed examples.
+  The counts of nodes, and of a call's comparisons in `build` and `run`, are checked against the
+  listing, and the size of the bitmap against the rules.
 - That every unreachable line is found, and that the bitmap has every low call that's always allowed.
-  Both are compared with trying all calls, on random policies over a few bits. Finding hidden rules
-  is NP-hard, so on a contrived policy the search can give up. It then says so and keeps the rule.
+  Both are compared with trying all calls, on random policies over a few bits, and the search is also
+  tried among dozens of rules on other bits. Finding hidden rules is NP-hard, so on a contrived policy
+  the search can give up. It then says so and keeps the rule, and the bitmap may lack that call.
 - That frequent calls come first and the graph is small. The layout is a heuristic, and not optimal.
+  On drawn policies, a sample's calls take no more comparisons than they would with no sample, though
+  a contrived policy can break that.
 
 ## Speed
 
@@ -118,10 +123,11 @@ bytes a line. Building takes:
 |-|-:|-:|
 | 100,000 rules on separate calls | 0.2 s | 70 MB |
 | 10,000 values of one argument, on one call | 0.2 s | 8 MB |
+| 50 conditional `any` rules, then one rule on each of 450 calls, which makes 23,000 nodes | 0.1 s | 13 MB |
 | 2,000 nested ranges, each with its own value of one argument | 1 s | 170 MB |
 | The same, alternating between two arguments, which makes 2 million nodes | 3 s | 900 MB |
-| 1,500 rules on one call, each testing three random bits of 200 | 3 s | 7 MB |
-| 10,000 of those | 18 s | 14 MB |
+| 1,500 rules on one call, each testing three random bits of 200 | 4 s | 7 MB |
+| 10,000 of those | 23 s | 16 MB |
 
 The rules' ranges cut the call numbers into pieces, and each piece is built from all the rules that
 apply to it. So overlapping ranges take quadratic time and memory. The search for hidden rules is also
