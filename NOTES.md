@@ -1,28 +1,7 @@
 # Notes
 
 ## Open questions about the spec
-- **Are forking and attaching themselves filtered?** The spec names no architecture, so no call
-  number means "fork". Here they're events of the simulated kernel, and no filter can refuse them.
-- **Which verdicts are there, and which is strictest?** The spec doesn't say. These follow Linux's
-  seccomp: `allow`, `log`, `errno N`, `trap` and `kill`, from the mildest to the strictest.
-- **Which errno wins when two filters give different ones?** The oldest filter's, so that a child
-  can't change its parent's answer. Linux chooses the newest.
-- **Should a line that's hidden for only some of its calls be reported?** It isn't. After `allow 59`,
-  `kill 59 322` never kills call 59, and nothing says so. Reporting each hidden number or range would
-  catch that, but would also flag lists that overlap on purpose.
-- **Should a condition with no mask compare 64 bits?** It does, as seccomp's data has 64. But Linux
-  ignores the upper half of an `int` argument, so 0x100000002 gets past `kill 41 if arg0 == 2` unless
-  it has the mask 0xffffffff. Knowing each argument's width would take a table for an architecture.
-- **May `run` follow a link out of its folder of policies?** It refuses to, so that a trace can't
-  reach any other file. So policies that are linked in from a shared folder have to be copied.
-- **Does the bitmap need calls from 1024 up?** It has none, which suits x86-64 and arm64. On MIPS or
-  x32 every call would go through the graph.
-- **Are policies with dozens of conditional `any` rules expected?** Those that come first are copied
-  into the tests of each call that has later rules of its own (README.md has sizes). Testing them once,
-  before the call's number, would be smaller, but would put them ahead of the frequent calls.
-- **Should the sample reorder rules on different bits?** It doesn't, so a frequent call that gets past
-  40 rules on separate flags takes 40 comparisons for them. Rules that give the same verdict or can't
-  both match could be reordered or merged, at the cost of a harder proof.
+None.
 
 ## Rules that must always hold
 1. The graph gives every call the verdict that I'd get by reading my rules in order.
@@ -30,16 +9,27 @@
 3. The bitmap never lets through a call that the rules would refuse or log.
 4. With several filters attached, the strictest verdict wins.
 5. Neither a process nor its children can shed a filter.
-6. A rule that's reported as unreachable decides no call, so I can safely delete it.
+6. I can delete every entry and every rule's line that's reported as unreachable, all at once, and no
+   call's verdict changes.
 7. A filter is built from every range and condition that I wrote, or else my policy is refused.
 8. Following the `--graph` listing by hand gives the verdict that's enforced.
+9. Every hidden entry is reported, by itself or with its whole line, unless the report says that the
+   search gave up on it or on its line.
 
 ## Other rules
+- Each number or range on a rule's line is an *entry*. It's *hidden* if its line decides no call whose
+  number is in it, whatever the arguments. Earlier lines may hide it singly or together, whatever their
+  verdicts. Entries of one line never hide each other, and the default has none.
+- A line that's known to decide something gets `line 4 is unreachable for 59 8-9` if it has hidden
+  entries, and then `line 4 may be unreachable for 60, but the search gave up` if it has unsettled
+  ones. Any other line gets just one message, about the whole line. Messages are in order of line.
+- Entries are listed in the order written, in decimal, and without repeats. A range whose ends are
+  equal is listed as one number.
 - A policy must have exactly one `default`. It applies last wherever it's written, and is reported
   like any other line if nothing reaches it, though it can't be deleted.
 - The searches for hidden rules share a budget. Once hard rules have spent it, the later ones get only
   a short search, and are reported as "may be unreachable" if that doesn't settle them. Such a rule
-  is kept, and isn't known to be safe to delete.
+  or entry is kept, and isn't known to be safe to delete.
 - A line ends with LF or CR LF. One that has another kind of break inside it, such as a bare CR, a form
   feed or U+2028, is a mistake, even in a comment.
 - A mask of 0, a value with bits outside its mask, and a number such as `0644` are refused as
@@ -59,3 +49,14 @@
 - A process's filters run oldest first, and stop at a `kill`. Each is skipped if its own bitmap has
   the call.
 - `run` prints refusals as it goes, so those before a mistake in the trace still appear.
+
+### Decided by the owner
+- Forking and attaching aren't filtered. They're events of the simulated kernel, with no call number.
+- The verdicts and their order are seccomp's.
+- When filters give different errnos, the oldest filter's wins, though Linux chooses the newest.
+- A condition with no mask compares all 64 bits, even of an argument that Linux reads as an `int`.
+- `run` follows no link out of its folder of policies.
+- The bitmap ends at call 1023.
+- Leading conditional `any` rules may be copied for each call that has later rules of its own.
+- The sample needn't reorder rules on different bits.
+- The shared search budget, and the measured limits on time and memory, are acceptable.
