@@ -20,12 +20,16 @@ pub type Filter {
 pub spec fn Filter.verdict_for(self, call: Call) -> Verdict { @graph.verdict_for(call) else :kill }
 
 pub fn Filter.new(policy: Policy, sample: [Seen], has_bitmap: Bool = true) -> Filter {
-  // Whatever the sample, a call gets the verdict of the first rule that it matches, and that rule
-  // is never one that's reported as unreachable.
+  // Whatever the sample, a call gets the verdict of the first rule that it matches, and that rule's
+  // line is never reported as unreachable, as a whole or for any range that has the call's number.
   claim every call: Call {
     first_match(policy.rules, call) is some(rule)
       and result.verdict_for(call) == rule.verdict
-      and result.plan.reach_of(rule.line) is not :unreachable
+      and every first: u32, last: u32 {
+        if first <= call.number <= last {
+          result.plan.reach_of(rule.line, first, last) is not :unreachable
+        }
+      }
   }
 
   plan = Plan(policy)

@@ -107,6 +107,30 @@ pub fn random_crowded_policy(edit rng: random.Rng) -> Policy {
   Policy(rules, random_verdict(edit rng), 60)
 }
 
+// Gives the lines more entries, which are mostly single numbers and often repeat or overlap.
+pub fn with_more_entries(edit rng: random.Rng, policy: Policy) -> Policy {
+  fallback = policy.rules[policy.rules.size - 1]
+  var rules = List<Rule>()
+  for rule in policy.rules[..policy.rules.size - 1] {
+    rules.push(rule)
+    while rng.chance(0.5) {
+      a = rule_edges[rng.below(rule_edges.size)]
+      b = if rng.chance(0.7) { a } else { rule_edges[rng.below(rule_edges.size)] }
+      rules.push(Rule { ..rule, first: min(a, b), last: max(a, b) })
+    }
+  }
+
+  Policy(rules, fallback.verdict, fallback.line)
+}
+
+// The rules whose line decides no call of the small world that's in their range.
+pub fn hidden_entries(policy: Policy) -> List<Rule> {
+  decided = Set.of(small_world_calls().map(call => (deciding_rule(policy, call).line, call.number)))
+  policy.rules.filter(rule => {
+    not decided.any(((line, number)) => line == rule.line and rule.first <= number <= rule.last)
+  })
+}
+
 // Numbers of every length, and often one at an end of the range.
 fn random_bits(edit rng: random.Rng) -> u64 {
   [0, u64.max_value(), rng.next(), rng.next() >> rng.below(64)][rng.below(4)]

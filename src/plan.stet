@@ -9,11 +9,13 @@ import ./calls { ArgIndex, Args, Call, Verdict, max_number }
 import ./reach { Budget, Reach, default_effort, reach_past }
 import ./rules { Condition, Policy, Rule, all_hold, first_match, first_met, remaining }
 import ./sifting { sift }
+import ./spans { Spans }
 import ./switches { Arm, Case, Switch, Switches, Target, add_arm }
 import ./switches { arms_rise, cases_rise_within, keeps_outcomes, outcome, target_for }
 
-// Has an entry for each line that isn't unreachable.
-type LineReach = Map<Int, Reach>
+// The call numbers for which each line is `:reachable`, and those for which it's `:undecided`. This
+// goes by line and not by rule, since a line's entries don't hide each other, though its rules do.
+type LineReach = Map<(Int, Reach), Spans>
 
 // Sifting is only a shortcut, so it mustn't spend what the pieces' own searches need.
 data Budgets { pieces: Budget, sifting: Budget }
@@ -24,7 +26,7 @@ pub fn Plan.new(policy: Policy, effort: Size = default_effort) -> Plan {
   claim every call: Call {
     first_match(policy.rules, call) is some(rule)
       and result.verdict_for(call) == rule.verdict
-      and result.reach_of(rule.line) is not :unreachable
+      and result.may_decide(rule.line, call.number)
   }
 
   var switches = Switches(), arms = List<Arm>(), lines = LineReach()
@@ -38,10 +40,24 @@ pub fn Plan.new(policy: Policy, effort: Size = default_effort) -> Plan {
 
 pub spec fn Plan.verdict_for(self, call: Call) -> Verdict? { outcome(@switches.list, @root, call) }
 
-pub fn Plan.reach_of(self, line: Int) -> Reach { @lines.get(line) else :unreachable }
+pub spec fn Plan.may_decide(self, line: Int, number: u32) -> Bool { is_live(@lines, line, number) }
 
-spec fn is_live(lines: LineReach, line: Int) -> Bool {
-  lines.get(line) is some(reach) and reach is not :unreachable
+// Whether the line decides any call numbered `first` to `last`, or by default any call at all.
+pub fn Plan.reach_of(self, line: Int, first: u32 = 0, last: u32 = max_number) -> Reach {
+  claim every number: u32 {
+    if first <= number <= last and @may_decide(line, number) { result is not :unreachable }
+  }
+
+  for reach in [Reach.reachable, Reach.undecided] {
+    if @lines.get((line, reach)) is some(spans) and spans.has_any(first, last) { return reach }
+  }
+
+  :unreachable
+}
+
+spec fn is_live(lines: LineReach, line: Int, number: u32) -> Bool {
+  (lines.get((line, :reachable)) is some(reached) and reached.has(number))
+    or (lines.get((line, :undecided)) is some(unsettled) and unsettled.has(number))
 }
 
 // The verdict that a call reaches from a switch on its number that has these arms.
@@ -79,13 +95,14 @@ fn add_pieces(
   claim arms_rise(arms) and every arm in arms { arm.last <= last }
   claim every call: Call {
     if first <= call.number <= last and first_match(candidates, call) is some(rule) {
-      outcome_by_number(switches.list, arms, call) == rule.verdict and is_live(lines, rule.line)
+      outcome_by_number(switches.list, arms, call) == rule.verdict
+        and is_live(lines, rule.line, call.number)
     }
   }
 
   // What's been done for the lower numbers stays done.
-  claim every line: Int {
-    if is_live(old lines, line) { is_live(lines, line) }
+  claim every line: Int, number: u32 {
+    if is_live(old lines, line, number) { is_live(lines, line, number) }
   }
 
   claim every call: Call {
@@ -112,7 +129,7 @@ fn add_pieces(
   }
 
   // A call that gets as far as the last reachable rule is sure to match it, so that needs no test.
-  live = live_rules(rules, unhidden, edit budgets.pieces, edit lines)
+  live = live_rules(rules, first, last, unhidden, edit budgets.pieces, edit lines)
   final = live.last() else panic("a policy has a rule for every call")
   target = add_rules(live[..live.size - 1], :verdict(final.verdict), edit switches)
   prove every call: Call {
@@ -165,17 +182,24 @@ fn middle_boundary(rules: [Rule], first: u32, last: u32) -> u32? {
   boundaries.get(boundaries.size / 2)
 }
 
-// Leaves out the rules that are known to be hidden, and records the lines of the others.
+// Leaves out the rules that are known to be hidden in a piece, and records the lines of the others.
 fn live_rules(
   rules: [Rule],
+  first: u32,
+  last: u32,
   unhidden: Set<Int>,
   edit budget: Budget,
   edit lines: LineReach,
 ) -> List<Rule> {
   claim every args: Args { first_met(result, args) == first_met(rules, args) }
-  claim every rule in result { is_live(lines, rule.line) }
-  claim every line: Int {
-    if is_live(old lines, line) { is_live(lines, line) }
+  claim every rule in result {
+    every number: u32 {
+      if first <= number <= last { is_live(lines, rule.line, number) }
+    }
+  }
+
+  claim every line: Int, number: u32 {
+    if is_live(old lines, line, number) { is_live(lines, line, number) }
   }
 
   var live = List<Rule>()
@@ -185,7 +209,7 @@ fn live_rules(
     reach = if is_known { Reach.reachable } else { reach_past(live, rule.conditions, edit budget) }
     if reach is :unreachable { continue }
     live.push(rule)
-    if lines.get(rule.line) != :reachable { lines[rule.line] = reach }
+    lines.get_or_insert((rule.line, reach), Spans()).add(first, last)
   }
 
   live

@@ -1,7 +1,7 @@
 import random
 import ./calls { Call, Verdict }
 import ./fixtures { deciding_rule, parse_policy, random_crowded_policy, random_policy }
-import ./fixtures { small_world_calls }
+import ./fixtures { hidden_entries, small_world_calls, with_more_entries }
 
 fn Plan.follow(self, call: Call) -> Verdict {
   var target = @root
@@ -41,6 +41,24 @@ test "a line is unreachable exactly when it decides no call" (seed: u64, is_crow
     expected: Reach = if deciding.has(rule.line) { :reachable } else { :unreachable }
     expect plan.reach_of(rule.line) == expected
     expect hurried.reach_of(rule.line) == expected or hurried.reach_of(rule.line) == :undecided
+  }
+}
+
+test "an entry is unreachable exactly when its line decides no call in it" (
+  seed: u64,
+  is_crowded: Bool,
+) {
+  var rng = random.new(seed)
+  drawn = if is_crowded { random_crowded_policy(edit rng) } else { random_policy(edit rng) }
+  policy = with_more_entries(edit rng, drawn)
+  plan = Plan(policy)
+  hurried = Plan(policy, rng.below(8))
+  hidden = hidden_entries(policy)
+  for rule in policy.rules {
+    expected: Reach = if hidden.has(rule) { :unreachable } else { :reachable }
+    expect plan.reach_of(rule.line, rule.first, rule.last) == expected
+    hurried_reach = hurried.reach_of(rule.line, rule.first, rule.last)
+    expect hurried_reach == expected or hurried_reach == :undecided
   }
 }
 
