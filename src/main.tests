@@ -100,6 +100,164 @@ test "a rule that's too hard to settle is kept, and reported" with scenarios {
   })
 }
 
+test "a line that's hidden for one of its calls is reported for that call" with scenarios {
+  with_tool(() => {
+    write_file("p.policy", "allow 0-60\nkill 59 322\ndefault errno 1\n")
+    expect run_command("build p.policy") == printed("""
+      graph: 2 nodes, at most 2 comparisons deep
+      bitmap: 61 calls
+      line 2 is unreachable for 59
+      """)
+  })
+}
+
+test "hidden entries are listed as written, in decimal and without repeats" with scenarios {
+  with_tool(() => {
+    write_file(
+      "p.policy",
+      """
+        allow 3 8
+        log 9
+        errno 13 59
+        kill 0x3b 8-9 100 3-3 59 7-9
+        default allow
+        """,
+    )
+    expect run_command("build p.policy") == printed("""
+      graph: 5 nodes, at most 3 comparisons deep
+      bitmap: 1,020 calls
+      line 4 is unreachable for 59 8-9 3
+      """)
+  })
+}
+
+test "a range that decides some call isn't reported, and entries don't hide their own line's"
+    with scenarios {
+  with_tool(() => {
+    write_file(
+      "p.policy",
+      """
+        allow 0-10 5 5
+        allow 59
+        kill 50-60 322
+        allow 41 if arg0 == 2
+        errno 97 41 42
+        default trap
+        """,
+    )
+    expect run_command("build p.policy") == printed("""
+      graph: 10 nodes, at most 5 comparisons deep
+      bitmap: 12 calls
+      """)
+  })
+}
+
+test "lines with conditions can hide an entry, singly or together" with scenarios {
+  with_tool(() => {
+    write_file(
+      "p.policy",
+      """
+        allow 41 if arg0 & 1 == 0
+        log 41 42 if arg0 & 1 == 1
+        kill 41 42 43
+        allow 9 if arg2 & 4 == 0
+        allow 9 10 if arg2 & 7 == 3
+        default errno 1
+        """,
+    )
+    expect run_command("build p.policy") == printed("""
+      graph: 11 nodes, at most 4 comparisons deep
+      bitmap: 0 calls
+      line 3 is unreachable for 41
+      line 5 is unreachable for 9
+      """)
+  })
+}
+
+test "messages about entries go among those about whole lines" with scenarios {
+  with_tool(() => {
+    write_file(
+      "p.policy",
+      """
+        default kill
+        allow 0-10
+        log 5 6-7
+        # the rest
+        errno 1 5 0-20 2-4
+        trap 20 any
+        """,
+    )
+    expect run_command("build p.policy") == printed("""
+      graph: 2 nodes, at most 2 comparisons deep
+      bitmap: 11 calls
+      line 1 is unreachable
+      line 3 is unreachable
+      line 5 is unreachable for 5 2-4
+      line 6 is unreachable for 20
+      """)
+  })
+}
+
+test "messages about entries come before the sample's table" with scenarios {
+  with_tool(() => {
+    write_file(
+      "p.policy",
+      """
+        allow 0 1 59
+        errno 13 59 257 if arg2 & 3 != 0
+        allow 1 257
+        default kill
+        """,
+    )
+    write_file("p.sample", "0 x90\n59 0 0 1 x6\n257 0 0 1 x4\n")
+    expect run_command("build p.policy p.sample") == printed("""
+      graph: 4 nodes, at most 3 comparisons deep
+      bitmap: 3 calls
+      line 2 is unreachable for 59
+      line 3 is unreachable for 1
+
+      call  verdict   count  comparisons
+         0  allow        90         0.00
+        59  allow         6         0.00
+       257  errno 13      4         2.00
+      calls: 100, refused: 4, comparisons per call: 0.08
+      """)
+  })
+}
+
+test "run says nothing of hidden entries" with scenarios {
+  with_tool(() => {
+    write_file("web.policy", "allow 0-60\nkill 59 322\ndefault errno 1\n")
+    write_file("t.trace", "start web\nattach web web\ncall web 59\ncall web 322\n")
+    expect run_command("run . t.trace") == printed("""
+      line 4: web: call 322: kill
+      process  state   filters  calls  refused  skipped  comparisons
+      web      killed        1      2        1        0         0.50
+      calls: 2, refused: 1, comparisons per call: 0.50
+      """)
+  })
+}
+
+test "unsettled entries follow hidden ones, if their line decides something" with scenarios {
+  with_tool(() => {
+    // Lines 1 to 204 hide call 1, but the search can't tell.
+    hard = pigeonhole_policy(7).trim_suffix("allow 1\ndefault trap\n")
+    gave_up = ", but the search gave up"
+    (line, messages): (Str, List<Text>) = each(
+      ("log 1 2", ["line 206 may be unreachable for 1{gave_up}"]),
+      (
+        "log 1-1 8-9 2 0x1 7",
+        ["line 206 is unreachable for 8-9 7", "line 206 may be unreachable for 1{gave_up}"],
+      ),
+      ("log 1 7", ["line 206 may be unreachable{gave_up}"]),
+      ("log 1-2 7", ["line 206 is unreachable for 7"]),
+    )
+
+    write_file("p", "{hard}allow 7-9\n{line}\ndefault trap")
+    expect run_command("build p").stdout.lines()[2..].join("\n") == messages.join("\n")
+  })
+}
+
 test "a mistake is reported with its place" with scenarios {
   with_tool(() => {
     write_file("typo", "default kill\n\nalow 1")

@@ -3,7 +3,9 @@ import unicode
 import ./calls { Verdict, all_bits }
 import ./filter { Filter }
 import ./graph { Graph }
-import ./rules { Policy }
+import ./plan { Plan }
+import ./reach { Reach }
+import ./rules { Policy, Rule }
 import ./sample { Seen }
 import ./switches { Field, Target }
 import ./tally { Tally }
@@ -12,15 +14,37 @@ pub fn describe_filter(policy: Policy, filter: Filter) -> Text {
   depth = filter.graph.depth().with_noun("comparison", "comparisons")
   var text = "graph: {filter.graph.nodes.size.with_noun("node", "nodes")}, at most {depth} deep\n"
   text.add("bitmap: {filter.always_allowed.count().with_noun("call", "calls")}\n")
-  for line in Set.of(policy.rules.map(rule => rule.line)).keys().sorted() {
+  for entries in policy.rules.chunks_by(rule => rule.line).sorted_by(entries => entries[0].line) {
+    line = entries[0].line
     match filter.plan.reach_of(line) {
-      :reachable => {}
+      :reachable => {
+        if list_entries(filter.plan, entries, :unreachable) is some(hidden) {
+          text.add("line {line} is unreachable for {hidden}\n")
+        }
+
+        if list_entries(filter.plan, entries, :undecided) is some(unsettled) {
+          text.add("line {line} may be unreachable for {unsettled}, but the search gave up\n")
+        }
+      }
       :unreachable => text.add("line {line} is unreachable\n")
       :undecided => text.add("line {line} may be unreachable, but the search gave up\n")
     }
   }
 
   text
+}
+
+// The entries that have this reach, in the order written and without repeats, or none if none has.
+fn list_entries(plan: Plan, entries: [Rule], reach: Reach) -> Text? {
+  var listed = Set<Text>()
+  for entry in entries {
+    Rule { line, first, last, .. } = entry
+    if plan.reach_of(line, first, last) == reach {
+      listed.add(if first == last { "{first}" } else { "{first}-{last}" })
+    }
+  }
+
+  if listed.is_empty() { none } else { listed.keys().join(" ") }
 }
 
 // Runs the sample through the filter. Each call number gets a row for each of its verdicts, and the
