@@ -4,10 +4,11 @@ import server/scenarios { CommandResult, run_command, write_file }
 import ./calls { Call }
 import ./fixtures { calls_near_rules, deciding_rule, pigeonhole_policy, random_policy }
 import ./fixtures { random_wide_policy, small_world_args, small_world_calls }
+import ./fixtures { hidden_entries, random_crowded_policy, with_more_entries }
 import ./listing { Listing }
-import ./rules { Policy }
+import ./rules { Policy, Rule }
 import ./traces { policy_names, random_trace }
-import ./writing { add_line, call_words, write_policy, write_sample }
+import ./writing { Written, add_line, call_words, write_policy, write_sample }
 
 const web_policy = """
   allow 0 1
@@ -406,6 +407,71 @@ test "deleting the lines that are reported changes no verdict" (seed: u64) with 
     expect unreachable_lines(output) == still_idle
     listing = Listing(output)
     for call in calls {
+      expect listing.follow(call).0 == "{deciding_rule(written.policy, call).verdict}"
+    }
+  })
+}
+
+fn spelled(entry: Rule) -> Text {
+  "{entry.first}" + if entry.last > entry.first { "-{entry.last}" } else { "" }
+}
+
+fn write_with_entries(edit rng: random.Rng, is_crowded: Bool) -> Written {
+  drawn = if is_crowded { random_crowded_policy(edit rng) } else { random_policy(edit rng) }
+  policy = with_more_entries(edit rng, drawn)
+  write_policy(edit rng, policy)
+}
+
+test "the report has exactly the entries that are hidden" (seed: u64, is_crowded: Bool)
+    with scenarios {
+  with_tool(() => {
+    var rng = random.new(seed), expected = List<Text>()
+    written = write_with_entries(edit rng, is_crowded)
+    all_hidden = hidden_entries(written.policy)
+    for line in 1..=written.lines.size {
+      hidden = all_hidden.filter(entry => entry.line == line)
+      if hidden.is_empty() { continue }
+      if hidden.size == written.policy.rules.count(entry => entry.line == line) {
+        expected.push("line {line} is unreachable")
+        continue
+      }
+
+      var words = List<Text>()
+      for entry in hidden { words.push_unique(spelled(entry)) }
+      expected.push("line {line} is unreachable for {words.join(" ")}")
+    }
+
+    write_file("p", written.text())
+    expect run_command("build p").stdout.lines()[2..].join("\n") == expected.join("\n")
+  })
+}
+
+fn is_reported(output: Str, entry: Rule) -> Bool {
+  output.lines().any(message => {
+    message == "line {entry.line} is unreachable"
+      or (message.strip_prefix("line {entry.line} is unreachable for ") is some(listed)
+        and listed.words().has(spelled(entry)))
+  })
+}
+
+test "deleting every entry and line that's reported changes no verdict" (
+  seed: u64,
+  is_crowded: Bool,
+) with scenarios {
+  with_tool(() => {
+    var rng = random.new(seed)
+    written = write_with_entries(edit rng, is_crowded)
+    write_file("p", written.text())
+    before = run_command("build p").stdout
+
+    rules = written.policy.rules
+    fallback = rules[rules.size - 1]
+    kept = rules[..rules.size - 1].filter(entry => not is_reported(before, entry))
+    write_file("p", write_policy(edit rng, Policy(kept, fallback.verdict, fallback.line)).text())
+    after = run_command("build p --graph").stdout
+    expect not after.contains("unreachable for")
+    listing = Listing(after)
+    for call in small_world_calls() {
       expect listing.follow(call).0 == "{deciding_rule(written.policy, call).verdict}"
     }
   })

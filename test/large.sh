@@ -36,6 +36,13 @@ for values in 2000 1000; do
     = '999 errno, 998 kill, 4001 errno, 4002 kill, ' ]
 done
 
+# One line has 100,000 entries, and the line above it hides every other one.
+awk 'BEGIN { printf "allow"; for (n = 0; n < 100000; n += 2) printf " %d", n
+             printf "\nkill"; for (n = 0; n < 100000; n++) printf " %d", n
+             print "\ndefault trap" }' > entries.policy
+timeout 15 "$PROGRAM" build entries.policy > out
+[ "$(grep unreachable out)" = "$(sed -n 's/^allow/line 2 is unreachable for/p' entries.policy)" ]
+
 # 1,500 rules that each test three of 200 bits are too hard to search, so the search has to stop.
 awk 'BEGIN { seed = 1
              for (n = 0; n < 1500; n++) {
