@@ -4,7 +4,7 @@ import ./calls { Call, Verdict }
 import ./graph { Decision, Graph }
 import ./layout { Profile, lay_out }
 import ./plan { Plan }
-import ./rules { Policy, first_match }
+import ./rules { Policy, Rule, first_match, idle_entries_can_be_deleted }
 import ./sample { Seen }
 
 pub type Filter {
@@ -43,6 +43,26 @@ pub fn Filter.new(policy: Policy, sample: [Seen], has_bitmap: Bool = true) -> Fi
 
   graph = lay_out(plan, profile)
   Filter { plan, graph, always_allowed }
+}
+
+// Any entries that are found unreachable, by themselves or with their whole line, can be deleted
+// all at once, and the same rule still decides each call.
+pub proof fn unreachable_entries_can_be_deleted(
+  policy: Policy,
+  sample: [Seen],
+  has_bitmap: Bool,
+  deleted: [Rule],
+  call: Call,
+) {
+  claim if Filter.new(policy, sample, has_bitmap) returns filter and every entry in deleted {
+    filter.plan.reach_of(entry.line) is :unreachable
+      or filter.plan.reach_of(entry.line, entry.first, entry.last) is :unreachable
+  } {
+    first_match(policy.rules.filter(rule => not deleted.has(rule)), call)
+      == first_match(policy.rules, call)
+  }
+
+  idle_entries_can_be_deleted(policy.rules, deleted, call)
 }
 
 pub fn Filter.decide(self, call: Call) -> Decision {

@@ -89,6 +89,8 @@ pub spec fn Rule.matches(self, call: Call) -> Bool {
 
 // The rule that decides a call, which is the first that matches it.
 pub spec fn first_match(rules: [Rule], call: Call) -> Rule? {
+  claim if result is some(rule) { rule.matches(call) }
+
   last = try rules.last()
   first_match(rules[..rules.size - 1], call) else if last.matches(call) { last } else { none }
 }
@@ -98,6 +100,12 @@ pub spec fn first_match(rules: [Rule], call: Call) -> Rule? {
 pub proof fn idle_lines_can_be_deleted(rules: [Rule], lines: [Int], call: Call) {
   claim (first_match(rules, call) is some(rule) and lines.has(rule.line))
     or first_match(rules.filter(rule => not lines.has(rule.line)), call) == first_match(rules, call)
+}
+
+// So can single entries.
+pub proof fn idle_entries_can_be_deleted(rules: [Rule], deleted: [Rule], call: Call) {
+  claim (first_match(rules, call) is some(rule) and deleted.has(rule))
+    or first_match(rules.filter(rule => not deleted.has(rule)), call) == first_match(rules, call)
 }
 
 // The first rule that matches, if the rules are known to apply to the call's number.

@@ -41,5 +41,7 @@ pub fn Spans.has_any(self, first: u32, last: u32) -> Bool {
     any number: u32 { first <= number <= last and @has(number) }
   }
 
-  @list.get(@list.partition_point(span => span.last < first)) is some(span) and span.first <= last
+  span = @list.get(@list.partition_point(each => each.last < first)) else return false
+  prove @has(max(first, span.first))
+  span.first <= last
 }
