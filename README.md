@@ -33,10 +33,33 @@ A **policy** has a rule on each line, and one default. The first rule that match
 From the mildest to the strictest, the verdicts are `allow`, `log`, `errno N`, `trap` and `kill`. The
 last three are refusals.
 
+**A condition with no mask compares all 64 bits,** but Linux ignores the upper half of an `int`
+argument. So 0x100000002 gets past `kill 41 if arg0 == 2`, though Linux reads it as 2. To stop it,
+write `kill 41 if arg0 & 0xffffffff == 2`.
+
 A **sample** has `NUMBER [ARG]... [xCOUNT]` on each line, as in `202 0x7f00 0x80 x1500`.
 
 In every file, words are separated by blanks and `#` starts a comment. Numbers are decimal, or begin
 with `0x`, `0o` or `0b`. A call number has 32 bits and an argument 64. Missing arguments are 0.
+
+## Unreachable lines and entries
+
+Each number or range on a rule's line is an *entry*. It's *hidden* if its line decides no call with a
+number in it, whatever the arguments. After `allow 0-60`, the line `kill 59 322` never kills call 59,
+and `build` says so.
+
+| Message | Meaning |
+|-|-|
+| `line 2 is unreachable` | The line decides no call |
+| `line 2 is unreachable for 59 8-9` | It decides some call, but these entries are hidden |
+| `line 2 may be unreachable for 60, but the search gave up` | It decides some call, and these entries may or may not be hidden |
+| `line 2 may be unreachable, but the search gave up` | It isn't known to decide any call. Its entries aren't listed, even if some are hidden |
+
+You can delete all that the first two messages name, apart from the default, and no verdict changes.
+
+**A range that still decides some call isn't reported,** since exceptions above a range are usually
+deliberate. After `allow 59`, the line `kill 50-60` never kills call 59, and draws no message. Nor do
+the entries of one line hide each other, so `allow 0-10 5` draws none.
 
 ## Running processes
 
@@ -73,8 +96,10 @@ that can't be read or has a mistake, or for output that can't be written.
 **Building a filter**, for every policy, sample and call:
 - A filter gives the verdict of the first rule that matches, whatever the sample, and with or without
   its bitmap (`Filter.new`, `Filter.decide`).
-- A line that the builder finds unreachable decides no call (`Filter.new`), and deleting such lines,
-  even all at once, changes no verdict (`idle_lines_can_be_deleted`). The default has to stay.
+- A line that the builder finds unreachable decides no call, and one that it finds unreachable for an
+  entry decides no call in that entry (`Filter.new`). Deleting such lines and entries, even all at
+  once, changes no verdict (`unreachable_entries_can_be_deleted`). The default has to stay. Turning
+  these findings into messages is only tested.
 
 **The kernel:**
 - A call gets `kill` if any of the process's filters says so, or else `trap`, or else the oldest
@@ -103,13 +128,14 @@ checked as each node is added.
   go through the real main, and `run`'s output is compared with a model that keeps a list of policies
   for each name. Each kind of line break is tried in each kind of file.
 - Everything that's printed. For drawn policies, a test follows the `--graph` listing and compares its
-  verdicts with the rules', and another deletes the lines reported as unreachable and does the same.
-  The counts of nodes, and of a call's comparisons in `build` and `run`, are checked against the
+  verdicts with the rules', and others delete the lines and entries reported as unreachable and do the
+  same. The counts of nodes, and of a call's comparisons in `build` and `run`, are checked against the
   listing, and the size of the bitmap against the rules.
-- That every unreachable line is found, and that the bitmap has every low call that's always allowed.
-  Both are compared with trying all calls, on random policies over a few bits, and the search is also
-  tried among dozens of rules on other bits. Finding hidden rules is NP-hard, so on a contrived policy
-  the search can give up. It then says so and keeps the rule, and the bitmap may lack that call.
+- That every unreachable line and hidden entry is found, and that the bitmap has every low call that's
+  always allowed. These are compared with trying all calls, on random policies over a few bits, and the
+  search is also tried among dozens of rules on other bits. Finding hidden rules is NP-hard, so on a
+  contrived policy the search can give up. It then says so and keeps the rule, and the bitmap may lack
+  that call.
 - That frequent calls come first and the graph is small. The layout is a heuristic, and not optimal.
   On drawn policies, a sample's calls take no more comparisons than they would with no sample, though
   a contrived policy can break that.
@@ -121,7 +147,9 @@ bytes a line. Building takes:
 
 | Policy | Time | Memory |
 |-|-:|-:|
-| 100,000 rules on separate calls | 0.2 s | 70 MB |
+| 100,000 rules on separate calls | 0.2 s | 75 MB |
+| 100,000 calls with gaps between them, then 50 conditional `any` rules | 1 s | 130 MB |
+| A line of a million entries, half of which the line above hides | 1.3 s | 290 MB |
 | 10,000 values of one argument, on one call | 0.2 s | 8 MB |
 | 50 conditional `any` rules, then one rule on each of 450 calls, which makes 23,000 nodes | 0.1 s | 13 MB |
 | 2,000 nested ranges, each with its own value of one argument | 1 s | 170 MB |
@@ -142,7 +170,7 @@ and most of their lines are reported as "may be unreachable". That never affects
 | Files in src/ | Job |
 |-|-|
 | grammar, rules | What a policy's lines and its rules mean, which the claims refer to |
-| reach, sifting | The search for hidden rules |
+| reach, sifting, spans | The search for hidden rules, and the call numbers for which each line isn't hidden |
 | plan, switches | Rules become shared many-way switches, with no regard to traffic |
 | layout, graph | The sample orders each switch's comparisons |
 | bitmap, filter, kernel | Enforcing them |
