@@ -15,6 +15,10 @@ None.
 8. Following the `--graph` listing by hand gives the verdict that's enforced.
 9. Every hidden entry is reported, by itself or with its whole line, unless the report says that the
    search gave up on it or on its line.
+10. If `compare` exits with 0, no call gets a milder verdict from NEW than from OLD.
+11. Every call whose verdict differs falls under a printed change, unless its number is reported as
+    unsettled.
+12. Every example really gets the two verdicts shown, from the two lines shown.
 
 ## Other rules
 - Each number or range on a rule's line is an *entry*. It's *hidden* if its line decides no call whose
@@ -30,6 +34,15 @@ None.
 - The searches for hidden rules share a budget. Once hard rules have spent it, the later ones get only
   a short search, and are reported as "may be unreachable" if that doesn't settle them. Such a rule
   or entry is kept, and isn't known to be safe to delete.
+- A *change* is a pair of lines with different verdicts, one from each policy, where some call is
+  decided by both. `compare` prints each once, with the numbers of all such calls and the least one.
+- `compare` exits with 1 if any change is looser or any number is unsettled. A sample adds counts to
+  its report, which are exact even for unsettled numbers, and alters nothing else.
+- A number is never unsettled if the rules that apply to it have the same conditions and verdicts, in
+  the same order, in both policies. A line's conditions may be in any order, and it counts once
+  however many of its entries have the number.
+- `compare`'s searches share one budget, as `build`'s do, and spend it from the lowest number up. Once
+  a search gives up on a number, the changes already found for it are printed, and no more are sought.
 - A line ends with LF or CR LF. One that has another kind of break inside it, such as a bare CR, a form
   feed or U+2028, is a mistake, even in a comment.
 - A mask of 0, a value with bits outside its mask, and a number such as `0644` are refused as
