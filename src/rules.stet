@@ -73,6 +73,11 @@ pub fn remaining(conditions: [Condition], fact: Condition) -> List<Condition>? {
   left
 }
 
+// The same as `all_hold`, for code that runs.
+pub fn meets_all(conditions: [Condition], args: Args) -> Bool {
+  conditions.all(condition => condition.holds(args))
+}
+
 pub spec fn all_hold(conditions: [Condition], args: Args) -> Bool {
   every condition in conditions { condition.holds(args) }
 }
@@ -120,6 +125,17 @@ pub spec fn first_met(rules: [Rule], args: Args) -> Rule? {
 
 pub spec fn is_caught(rules: [Rule], args: Args) -> Bool {
   any rule in rules { all_hold(rule.conditions, args) }
+}
+
+// What's left of the rules once the fact is known to hold.
+pub fn rules_given(rules: [Rule], fact: Condition) -> List<Rule> {
+  var left = List<Rule>()
+  for rule in rules {
+    conditions = remaining(rule.conditions, fact) else continue
+    left.push(Rule { ..rule, conditions })
+  }
+
+  left
 }
 
 // The last rule is the policy's default, so every call has a verdict.
