@@ -2,6 +2,7 @@
 // policies over a world that's small enough to try every call in it.
 import random
 import ./calls { Args, Call, Verdict, max_number }
+import ./changes { Change, Ruling }
 import ./policy_file { PolicyReader }
 import ./rules { Condition, Policy, Rule }
 
@@ -40,6 +41,16 @@ pub fn plain_verdict(policies: [Policy], call: Call) -> Verdict {
   }
 
   if verdicts.has(:log) { :log } else { :allow }
+}
+
+pub fn plain_change(before: Policy, after: Policy, call: Call) -> Change? {
+  was = deciding_rule(before, call)
+  now = deciding_rule(after, call)
+  if was.verdict == now.verdict { return none }
+  Change {
+    before: Ruling { line: was.line, verdict: was.verdict },
+    after: Ruling { line: now.line, verdict: now.verdict },
+  }
 }
 
 // Random conditions use only bits 0, 1 and 63, of the first and last arguments.
@@ -121,6 +132,45 @@ pub fn with_more_entries(edit rng: random.Rng, policy: Policy) -> Policy {
   }
 
   Policy(rules, fallback.verdict, fallback.line)
+}
+
+// Makes a few of the edits that a person might, or now and then writes a whole new policy.
+pub fn random_edit(edit rng: random.Rng, policy: Policy) -> Policy {
+  if rng.chance(0.2) { return random_policy(edit rng) }
+
+  var default_verdict = policy.rules[policy.rules.size - 1].verdict
+  var lines = List<List<Rule>>()
+  for line in policy.rules[..policy.rules.size - 1].chunks_by(rule => rule.line) {
+    lines.push(line)
+  }
+
+  for _ in 0..rng.between(1, 4) {
+    if lines.is_empty() { break }
+    at = rng.below(lines.size)
+    verdict = random_verdict(edit rng)
+    conditions = random_conditions(edit rng, rng.between(0, 3))
+    edge = rule_edges[rng.below(rule_edges.size)]
+    var line = lines.remove(at)
+    match rng.below(7) {
+      0 => continue
+      1 => default_verdict = verdict
+      2 => for edit rule in line { rule.verdict = verdict }
+      3 => for edit rule in line { rule.conditions = conditions }
+      4 => line[0] = Rule {
+        ..line[0],
+        first: min(line[0].last, edge),
+        last: max(line[0].last, edge),
+      }
+      5 => lines.insert(at, line.map(rule => Rule { ..rule, conditions, verdict }))
+      else => {}
+    }
+
+    lines.insert(if rng.chance(0.5) { at } else { rng.between(0, lines.size) }, line)
+  }
+
+  var rules = List<Rule>()
+  for line, entries in lines { rules.append(entries.map(rule => Rule { ..rule, line })) }
+  Policy(rules, default_verdict, lines.size)
 }
 
 // The rules whose line decides no call of the small world that's in their range.

@@ -3,7 +3,7 @@
 // from arg0's highest to arg5's lowest.
 import ./calls { Args, all_bits, arg_count }
 import ./reach { Budget, reach_past }
-import ./rules { Condition, Rule, meets_all, remaining, rules_given, rules_out }
+import ./rules { Condition, Rule, contradicts, meets_all, remaining, rules_given }
 
 pub type Least = found(Args) | absent | gave_up
 
@@ -56,7 +56,7 @@ fn puzzle_for(before: [Rule], after: [Rule], conditions: [Condition]) -> Puzzle?
 }
 
 fn rivals(rules: [Rule], conditions: [Condition]) -> List<Rule> {
-  rules.filter(rule => not conditions.any(fact => rules_out(fact, rule.conditions)))
+  rules.filter(rule => not contradicts(conditions, rule.conditions))
 }
 
 // Starts from all zeros, and sets one bit at a time, each as far along the row as it can be.

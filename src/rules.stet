@@ -53,6 +53,16 @@ pub fn rules_out(fact: Condition, conditions: [Condition]) -> Bool {
   conditions.any(condition => condition.given(fact) is :unmet)
 }
 
+// Whether the facts plainly make all of the conditions true. They do if they're those conditions.
+pub fn implies(facts: [Condition], conditions: [Condition]) -> Bool {
+  conditions.all(condition => facts.any(fact => condition.given(fact) is :met))
+}
+
+// Whether the two lists plainly can't both hold.
+pub fn contradicts(facts: [Condition], conditions: [Condition]) -> Bool {
+  facts.any(fact => rules_out(fact, conditions))
+}
+
 // What's left to test once the fact is known to hold, or none if it rules the conditions out.
 pub fn remaining(conditions: [Condition], fact: Condition) -> List<Condition>? {
   claim every args: Args {

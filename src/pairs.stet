@@ -1,0 +1,53 @@
+// Finds the changes for one call number, by asking of each pair of rules with different verdicts
+// whether any arguments are decided by both.
+import ./calls { Args }
+import ./changes { Change, change_between }
+import ./least { least_past }
+import ./reach { Budget }
+import ./rules { Rule, contradicts, implies }
+import ./sides { Sides }
+
+// The least arguments for each change. If it isn't settled, changes may be missing, and there may
+// be lesser arguments.
+pub data Findings { examples: Map<Change, Args>, is_settled: Bool }
+
+// This looks only at arguments, so the rules should all apply to the same call number.
+pub fn find_changes(sides: Sides, edit budget: Budget) -> Findings {
+  var examples = Map<Change, Args>()
+  is_settled = search_pairs(sides, edit examples, edit budget)
+  Findings { examples, is_settled }
+}
+
+// Returns false as soon as a search gives up, since a hard policy could have millions more as hard.
+fn search_pairs(sides: Sides, edit examples: Map<Change, Args>, edit budget: Budget) -> Bool {
+  after_counts = sides.after.map(rule => partner_count(rule, sides.before))
+  for i, before in sides.before {
+    for j in 0..partner_count(before, sides.after) {
+      after = sides.after[j]
+      change = change_between(before, after) else continue
+      if i >= after_counts[j] or contradicts(before.conditions, after.conditions) { continue }
+
+      conditions = before.conditions + after.conditions
+      match least_past(sides.before[..i], sides.after[..j], conditions, edit budget) {
+        :found(args) => keep_least(edit examples, change, args)
+        :absent => {}
+        :gave_up => return false
+      }
+    }
+  }
+
+  true
+}
+
+// How many of the other policy's rules, from the top, may decide arguments that match this rule.
+// None get past its own copy, so rules that are in the same order in both policies need no search.
+fn partner_count(rule: Rule, others: [Rule]) -> Int {
+  at = others.find_where(other => implies(rule.conditions, other.conditions))
+    else return others.size
+  at + 1
+}
+
+fn keep_least(edit examples: Map<Change, Args>, change: Change, args: Args) {
+  edit least = examples.get_or_insert(change, args)
+  if args[..] < least[..] { least = args }
+}

@@ -1,0 +1,47 @@
+import random
+import ./calls { Call }
+import ./changes { Ruling }
+import ./fixtures { parse_policy, pigeonhole_policy, plain_change, random_edit, random_policy }
+import ./fixtures { small_world_args, small_world_numbers }
+import ./reach { default_effort }
+import ./rules { Policy }
+
+fn findings_for(before: Policy, after: Policy, number: u32, effort: Size) -> Findings {
+  var budget = Budget(effort)
+  sides = Sides {
+    before: before.rules.filter(rule => rule.covers(number, number)),
+    after: after.rules.filter(rule => rule.covers(number, number)),
+  }
+
+  find_changes(sides, edit budget)
+}
+
+test "the changes for a number are those that trying all arguments finds" (seed: u64) {
+  var rng = random.new(seed)
+  before = random_policy(edit rng)
+  after = random_edit(edit rng, before)
+  for number in small_world_numbers {
+    var examples = Map<Change, Args>()
+    for args in small_world_args().sorted_by(args => (args[0], args[5])) {
+      change = plain_change(before, after, Call { number, args }) else continue
+      if not examples.has(change) { examples[change] = args }
+    }
+
+    expect findings_for(before, after, number, default_effort)
+      == Findings { examples, is_settled: true }
+  }
+}
+
+test "what was found before the search gave up is kept" {
+  hard = pigeonhole_policy(4)
+  before = parse_policy("errno 1 1 if arg5 == 9\n{hard}")
+  after = parse_policy("errno 2 1 if arg5 == 9\n{hard.replace("allow", "log")}")
+  change = Change {
+    before: Ruling { line: 1, verdict: :errno(1) },
+    after: Ruling { line: 1, verdict: :errno(2) },
+  }
+
+  examples = Map<Change, Args>.of_pairs([(change, [0, 0, 0, 0, 0, 9])])
+  expect findings_for(before, after, 1, 100) == Findings { examples, is_settled: false }
+  expect findings_for(before, after, 1, default_effort) == Findings { examples, is_settled: true }
+}
