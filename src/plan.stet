@@ -6,6 +6,7 @@
 part proofs/plan
 
 import ./calls { ArgIndex, Args, Call, Verdict, max_number }
+import ./pieces { middle_boundary, numbers_are_irrelevant, rules_within }
 import ./reach { Budget, Reach, default_effort, reach_past }
 import ./rules { Condition, Policy, Rule, all_hold, first_match, first_met, remaining }
 import ./sifting { sift }
@@ -139,47 +140,6 @@ fn add_pieces(
   }
 
   add_arm(edit arms, Arm { first, last, target })
-}
-
-// The rules that apply to any of these numbers, up to one that settles them all.
-fn rules_within(rules: [Rule], first: u32, last: u32) -> List<Rule> {
-  claim every rule in result { rule.first <= last and first <= rule.last }
-  claim every call: Call {
-    if first <= call.number <= last { first_match(result, call) == first_match(rules, call) }
-  }
-
-  var within = List<Rule>()
-  for at, rule in rules {
-    if rule.last < first or last < rule.first { continue }
-    within.push(rule)
-    if rule.covers(first, last) and rule.conditions.is_empty() {
-      proof later_rules_come_second(rules, at + 1)
-      break
-    }
-  }
-
-  within
-}
-
-// The median of the numbers at which a rule starts or stops applying, or none if all apply
-// throughout.
-fn middle_boundary(rules: [Rule], first: u32, last: u32) -> u32? {
-  claim if result is some(boundary) {
-    first < boundary <= last
-  } else {
-    every rule in rules {
-      not first < rule.first <= last and not first <= rule.last < last
-    }
-  }
-
-  var boundaries = List<u32>()
-  for rule in rules {
-    if first < rule.first <= last { boundaries.push(rule.first) }
-    if first <= rule.last < last { boundaries.push(rule.last + 1) }
-  }
-
-  boundaries.sort()
-  boundaries.get(boundaries.size / 2)
 }
 
 // Leaves out the rules that are known to be hidden in a piece, and records the lines of the others.
