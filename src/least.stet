@@ -73,7 +73,7 @@ fn Puzzle.solve(self, edit budget: Budget) -> Least {
     // It's usually enough to change that very bit, so try that before halving the range.
     var most = last_chance, tried = last_chance
     while shared < most {
-      match reach_past(@earlier, first_bits(args, tried) + @conditions, edit budget) {
+      match reach_past(@earlier, first_bits(args, tried) + copy @conditions, edit budget) {
         :reachable => shared = tried
         :unreachable => most = tried - 1
         :undecided => return :gave_up

@@ -1,6 +1,8 @@
 import cli
 import io
 import system
+import ./change_report { describe_comparison }
+import ./comparison { Comparison }
 import ./events { parse_event }
 import ./filter { Filter }
 import ./inputs { BadInput, each_line, read_named, read_policy, read_sample }
@@ -15,8 +17,9 @@ data Options {
 }
 
 type Command =
-  | build(Build)  // build a policy's graph, and report on it
-  | run(Run)      // play a trace of processes under their filters
+  | build(Build)      // build a policy's graph, and report on it
+  | run(Run)          // play a trace of processes under their filters
+  | compare(Compare)  // list the calls whose verdict a new policy changes
 
 data Build {
   policy: cli.File,
@@ -29,9 +32,15 @@ data Run {
   trace: cli.File,
 }
 
+data Compare {
+  before: cli.File,  // the policy as it was
+  after: cli.File,   // the policy as it is now
+}
+
 Options is cli.Cli { command as "COMMAND" }
 Build is cli.Cli { policy as "POLICY", sample as "SAMPLE" }
 Run is cli.Cli { policies as "POLICIES", trace as "TRACE" }
+Compare is cli.Cli { before as "OLD", after as "NEW" }
 
 fn main() -> u8 {
   options = cli.read<Options>("sysfilter") catch e { return cli.report(e) }
@@ -39,6 +48,7 @@ fn main() -> u8 {
     match options.command {
       :build(files) => build(files, not options.no_bitmap)
       :run(files) => run(files, not options.no_bitmap)
+      :compare(files) => if not compare(files) { return 1 }
     }
   } catch e {
     message: Text = match e {
@@ -81,4 +91,13 @@ fn run(options: Run, has_bitmap: Bool) {
 
     add(simulation.summary())
   })
+}
+
+// Returns whether the new policy passes.
+fn compare(options: Compare) -> Bool {
+  before = read_policy(options.before.path())
+  after = read_policy(options.after.path())
+  comparison = Comparison(before, after)
+  io.with_stdout(add => add(describe_comparison(comparison)))
+  comparison.passes()
 }

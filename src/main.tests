@@ -643,3 +643,158 @@ test "run's comparisons are a call's steps in each printed graph" (seed: u64, ha
     expect output.ends_with("comparisons per call: {comparisons}.00\n")
   })
 }
+
+fn objected(lines: Str) -> CommandResult { CommandResult { ..printed(lines), exit_code: 1 } }
+
+test "compare shows what a new rule lets through" with scenarios {
+  with_tool(() => {
+    write_file(
+      "old.policy",
+      """
+        allow 0 1 3
+        allow 41 if arg0 == 2 and arg1 & 0xf == 1
+        errno 97 41
+        default kill
+        """,
+    )
+    write_file(
+      "new.policy",
+      """
+        allow 0 1 3
+        allow 41 if arg0 == 2 and arg1 & 0xf == 1
+        # IPv6 too
+        allow 41 if arg0 & 2 == 2
+        errno 97 41
+        default kill
+        """,
+    )
+    expect run_command("compare old.policy new.policy") == objected("""
+      looser for 41: errno 97 (line 3) -> allow (line 4), example 41 0x2
+      looser: 1, stricter: 0, different: 0
+      """)
+  })
+}
+
+test "moving, splitting and rewording rules is no change" with scenarios {
+  with_tool(() => {
+    write_file(
+      "old.policy",
+      """
+        allow 0-5
+        allow 9 10 if arg2 & 6 != 6
+        errno 13 9 10
+        log 3
+        default kill
+        """,
+    )
+    write_file(
+      "new.policy",
+      """
+        default kill
+        allow 9-10 if arg2 & 2 == 0
+        errno 13 10 9 if arg2 & 4 == 4
+        allow 3-5 0-2 9 10
+        trap 9
+        kill 59
+        """,
+    )
+    expect run_command("compare old.policy new.policy") == printed("""
+      looser: 0, stricter: 0, different: 0
+      """)
+  })
+}
+
+test "changes are listed by kind, and then by example" with scenarios {
+  with_tool(() => {
+    write_file(
+      "old.policy",
+      """
+        allow 0-10
+        log 56 57
+        errno 1 41
+        kill 59
+        default errno 38
+        """,
+    )
+    write_file(
+      "new.policy",
+      """
+        log 8 3 4
+        allow 0-10 57 20
+        log 56
+        errno 13 41
+        trap 59
+        default kill
+        """,
+    )
+    expect run_command("compare old.policy new.policy") == objected("""
+      looser for 20: errno 38 (line 5) -> allow (line 2), example 20
+      looser for 57: log (line 2) -> allow (line 2), example 57
+      looser for 59: kill (line 4) -> trap (line 5), example 59
+      stricter for 3-4 8: allow (line 1) -> log (line 1), example 3
+      stricter for 11-19 21-40 42-55 58 60-4294967295: errno 38 (line 5) -> kill (line 6), example 11
+      different for 41: errno 1 (line 3) -> errno 13 (line 4), example 41
+      looser: 3, stricter: 2, different: 1
+      """)
+  })
+}
+
+test "compare shows what gets past a condition that has lost its mask" with scenarios {
+  with_tool(() => {
+    write_file("old.policy", "kill 41 if arg0 & 0xffffffff == 2\ndefault allow\n")
+    write_file("new.policy", "kill 41 if arg0 == 2\ndefault allow\n")
+    expect run_command("compare old.policy new.policy --no-bitmap") == objected("""
+      looser for 41: kill (line 1) -> allow (line 2), example 41 0x100000002
+      looser: 1, stricter: 0, different: 0
+      """)
+  })
+}
+
+test "a change's example is the least of its calls" with scenarios {
+  with_tool(() => {
+    write_file(
+      "old.policy",
+      """
+        allow 7 if arg0 == 0
+        allow 7 if arg0 & 1 == 1
+        allow 8 if arg5 != 0x1f
+        allow 9
+        default kill
+        """,
+    )
+    write_file(
+      "new.policy",
+      """
+        log 7 if arg0 == 2 and arg1 & 0xf0 == 0x10
+        allow 7-9
+        default kill
+        """,
+    )
+    expect run_command("compare old.policy new.policy") == objected("""
+      looser for 7-8: kill (line 5) -> allow (line 2), example 7 0x2
+      looser for 7: kill (line 5) -> log (line 1), example 7 0x2 0x10
+      looser: 2, stricter: 0, different: 0
+      """)
+  })
+}
+
+// The line that comes after the pigeonholes decides none of their calls, but the search can't tell.
+fn write_hard_policies() {
+  hard =
+    pigeonhole_policy(7).trim_suffix("allow 1\ndefault trap\n").replace("kill 1", "kill 60 70-72")
+  write_file("old.policy", "{hard}allow 60 70-72 5\ndefault trap")
+  write_file("new.policy", "{hard}log 60 70-72 5\ndefault trap")
+}
+
+test "numbers that are too hard to settle are listed, and stop a release" with scenarios {
+  with_tool(() => {
+    write_hard_policies()
+    expect run_command("compare old.policy new.policy") == objected("""
+      stricter for 5: allow (line 205) -> log (line 205), example 5
+      unsettled for 60 70-72: the search gave up
+      looser: 0, stricter: 1, different: 0
+      """)
+    expect run_command("compare old.policy old.policy")
+      == printed("looser: 0, stricter: 0, different: 0")
+  })
+}

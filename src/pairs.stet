@@ -27,7 +27,7 @@ fn search_pairs(sides: Sides, edit examples: Map<Change, Args>, edit budget: Bud
       change = change_between(before, after) else continue
       if i >= after_counts[j] or contradicts(before.conditions, after.conditions) { continue }
 
-      conditions = before.conditions + after.conditions
+      conditions = copy before.conditions + after.conditions
       match least_past(sides.before[..i], sides.after[..j], conditions, edit budget) {
         :found(args) => keep_least(edit examples, change, args)
         :absent => {}

@@ -47,3 +47,15 @@ pub fn Spans.has_any(self, first: u32, last: u32) -> Bool {
   prove @has(max(first, span.first))
   span.first <= last
 }
+
+pub Spans is Shown {
+  fn text(self) -> Text {
+    @list
+      .map(span => if span.first == span.last {
+        "{span.first}"
+      } else {
+        "{span.first}-{span.last}"
+      })
+      .join(" ")
+  }
+}
