@@ -2,11 +2,18 @@
 import ./calls { Call }
 import ./changes { Change, Kind, Ruling }
 import ./comparison { Comparison, Extent }
+import ./impact { Impact }
 
-pub fn describe_comparison(comparison: Comparison) -> Text {
+// There's an impact only if there was a sample.
+pub fn describe_comparison(comparison: Comparison, impact: Impact?) -> Text {
   var text = ""
   for entry in comparison.changes.entry_list().sorted_by(entry => place(entry.key, entry.value)) {
-    text.add("{describe_change(entry.key, entry.value)}\n")
+    text.add(describe_change(entry.key, entry.value))
+    if impact is some(sampled) {
+      text.add(", sampled {sampled.changed.get(entry.key) else 0}")
+    }
+
+    text.add("\n")
   }
 
   if not comparison.unsettled.is_empty() {
@@ -17,7 +24,12 @@ pub fn describe_comparison(comparison: Comparison) -> Text {
     "{kind.name}: {comparison.changes.count((change, _) => change.kind() == kind)}"
   })
 
-  text + "{counts.join(", ")}\n"
+  text.add("{counts.join(", ")}\n")
+  if impact is some(sampled) {
+    text.add("sampled: {sampled.calls}, changed: {sampled.changed.values().sum()}\n")
+  }
+
+  text
 }
 
 // No call is the example of two changes, so there are no ties.

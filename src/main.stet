@@ -5,6 +5,7 @@ import ./change_report { describe_comparison }
 import ./comparison { Comparison }
 import ./events { parse_event }
 import ./filter { Filter }
+import ./impact { Impact }
 import ./inputs { BadInput, each_line, read_named, read_policy, read_sample }
 import ./report
 import ./sample { Seen }
@@ -33,14 +34,15 @@ data Run {
 }
 
 data Compare {
-  before: cli.File,  // the policy as it was
-  after: cli.File,   // the policy as it is now
+  before: cli.File,   // the policy as it was
+  after: cli.File,    // the policy as it is now
+  sample: cli.File?,  // normal traffic, to count the calls that change
 }
 
 Options is cli.Cli { command as "COMMAND" }
 Build is cli.Cli { policy as "POLICY", sample as "SAMPLE" }
 Run is cli.Cli { policies as "POLICIES", trace as "TRACE" }
-Compare is cli.Cli { before as "OLD", after as "NEW" }
+Compare is cli.Cli { before as "OLD", after as "NEW", sample as "SAMPLE" }
 
 fn main() -> u8 {
   options = cli.read<Options>("sysfilter") catch e { return cli.report(e) }
@@ -97,7 +99,8 @@ fn run(options: Run, has_bitmap: Bool) {
 fn compare(options: Compare) -> Bool {
   before = read_policy(options.before.path())
   after = read_policy(options.after.path())
+  impact = options.sample.map(file => Impact(before, after, read_sample(file.path())))
   comparison = Comparison(before, after)
-  io.with_stdout(add => add(describe_comparison(comparison)))
+  io.with_stdout(add => add(describe_comparison(comparison, impact)))
   comparison.passes()
 }
