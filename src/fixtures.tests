@@ -260,3 +260,45 @@ fn is_in_hole(pigeon: Int, hole: Int) -> Text {
   bit = u64(1) << (pigeon % 4 * 16 + hole)
   "arg{pigeon / 4} & {bit} == {bit}"
 }
+
+// Long lists of values use only the low two bits of arg0 and the low seven of arg1.
+pub fn value_list_args() -> List<Args> {
+  List.filled_by(512, n => [u64(n / 128), u64(n % 128), 0, 0, 0, 0])
+}
+
+// Nearly every rule names a value of arg1, so that the list is worth dividing.
+pub fn random_value_list(edit rng: random.Rng) -> Policy {
+  rules = List.filled_by(rng.between(30, 150), line => {
+    var conditions = List<Condition>()
+    mask: u64 = if rng.chance(0.9) { 127 } else { u64(rng.between(1, 127)) }
+    is_equal = rng.chance(0.98)
+    for _ in 0..if is_equal { 1 } else { rng.between(1, 200) } {
+      conditions.push(Condition { arg: 1, mask, value: rng.next() & mask, is_equal })
+    }
+
+    if rng.chance(0.3) {
+      conditions.push(Condition {
+        arg: 0,
+        mask: 3,
+        value: rng.next() & 3,
+        is_equal: rng.chance(0.5),
+      })
+    }
+
+    Rule { line, first: 0, last: max_number, conditions, verdict: random_verdict(edit rng) }
+  })
+
+  Policy(rules, random_verdict(edit rng), rules.size)
+}
+
+// Replaces some of the rules, or all of them, with those of another list.
+pub fn edit_value_list(edit rng: random.Rng, policy: Policy) -> Policy {
+  other = random_value_list(edit rng)
+  share = [0.02, 0.3, 1.0][rng.below(3)]
+  var rules = copy policy.rules[..policy.rules.size - 1]
+  for at in 0..min(rules.size, other.rules.size - 1) {
+    if rng.chance(share) { rules[at] = other.rules[at] }
+  }
+
+  Policy(rules, random_verdict(edit rng), rules.size)
+}

@@ -4,7 +4,7 @@ import ./calls { Args }
 import ./changes { Change, change_between }
 import ./least { least_past }
 import ./reach { Budget }
-import ./rules { Rule, contradicts, implies }
+import ./rules { Condition, Rule, contradicts, implies }
 import ./sides { Sides }
 
 // The least arguments for each change. If it isn't settled, changes may be missing, and there may
@@ -14,12 +14,40 @@ pub data Findings { examples: Map<Change, Args>, is_settled: Bool }
 // This looks only at arguments, so the rules should all apply to the same call number.
 pub fn find_changes(sides: Sides, edit budget: Budget) -> Findings {
   var examples = Map<Change, Args>()
-  is_settled = search_pairs(sides, edit examples, edit budget)
+  is_settled = search(sides, [], edit examples, edit budget)
   Findings { examples, is_settled }
 }
 
-// Returns false as soon as a search gives up, since a hard policy could have millions more as hard.
-fn search_pairs(sides: Sides, edit examples: Map<Change, Args>, edit budget: Budget) -> Bool {
+// Looks among the arguments that meet the facts. It returns false as soon as a search gives up,
+// since a hard policy could have millions more that are as hard.
+fn search(
+  sides: Sides,
+  facts: [Condition],
+  edit examples: Map<Change, Args>,
+  edit budget: Budget,
+) -> Bool {
+  if sides.are_alike() { return true }
+
+  if sides.dividing_bit() is some(fact) {
+    zero = sides.given(fact)
+    one = sides.given(fact.negated())
+
+    // Trying every pair takes quadratic time.
+    if zero.weight().pow(2) + one.weight().pow(2) < sides.weight().pow(2) / 16 * 15 {
+      return search(zero, facts + [fact], edit examples, edit budget)
+        and search(one, facts + [fact.negated()], edit examples, edit budget)
+    }
+  }
+
+  search_pairs(sides, facts, edit examples, edit budget)
+}
+
+fn search_pairs(
+  sides: Sides,
+  facts: [Condition],
+  edit examples: Map<Change, Args>,
+  edit budget: Budget,
+) -> Bool {
   after_counts = sides.after.map(rule => partner_count(rule, sides.before))
   for i, before in sides.before {
     for j in 0..partner_count(before, sides.after) {
@@ -27,7 +55,7 @@ fn search_pairs(sides: Sides, edit examples: Map<Change, Args>, edit budget: Bud
       change = change_between(before, after) else continue
       if i >= after_counts[j] or contradicts(before.conditions, after.conditions) { continue }
 
-      conditions = copy before.conditions + after.conditions
+      conditions = copy before.conditions + after.conditions + facts
       match least_past(sides.before[..i], sides.after[..j], conditions, edit budget) {
         :found(args) => keep_least(edit examples, change, args)
         :absent => {}

@@ -2,6 +2,7 @@ import random
 import ./calls { Call }
 import ./changes { Ruling }
 import ./fixtures { parse_policy, pigeonhole_policy, plain_change, random_edit, random_policy }
+import ./fixtures { edit_value_list, random_value_list, value_list_args }
 import ./fixtures { small_world_args, small_world_numbers }
 import ./reach { default_effort }
 import ./rules { Policy }
@@ -16,20 +17,30 @@ fn findings_for(before: Policy, after: Policy, number: u32, effort: Size) -> Fin
   find_changes(sides, edit budget)
 }
 
+// The arguments are tried in order, so each change keeps its first.
+fn expect_findings(before: Policy, after: Policy, number: u32, all_args: [Args]) {
+  var examples = Map<Change, Args>()
+  for args in all_args {
+    change = plain_change(before, after, Call { number, args }) else continue
+    if not examples.has(change) { examples[change] = args }
+  }
+
+  expect findings_for(before, after, number, default_effort)
+    == Findings { examples, is_settled: true }
+}
+
 test "the changes for a number are those that trying all arguments finds" (seed: u64) {
   var rng = random.new(seed)
   before = random_policy(edit rng)
   after = random_edit(edit rng, before)
-  for number in small_world_numbers {
-    var examples = Map<Change, Args>()
-    for args in small_world_args().sorted_by(args => (args[0], args[5])) {
-      change = plain_change(before, after, Call { number, args }) else continue
-      if not examples.has(change) { examples[change] = args }
-    }
+  in_order = small_world_args().sorted_by(args => (args[0], args[5]))
+  for number in small_world_numbers { expect_findings(before, after, number, in_order) }
+}
 
-    expect findings_for(before, after, number, default_effort)
-      == Findings { examples, is_settled: true }
-  }
+test "dividing a long list of values loses no change and no least example" (seed: u64) {
+  var rng = random.new(seed)
+  before = random_value_list(edit rng)
+  expect_findings(before, edit_value_list(edit rng, before), 1, value_list_args())
 }
 
 test "what was found before the search gave up is kept" {

@@ -1,7 +1,7 @@
 // The rules of two policies, side by side, as they're narrowed down to fewer and fewer calls.
-import ./calls { max_number }
+import ./calls { arg_count, max_number }
 import ./pieces { middle_boundary, rules_within }
-import ./rules { Rule }
+import ./rules { Condition, Rule, rules_given }
 
 pub data Sides { before: List<Rule>, after: List<Rule> }
 
@@ -30,4 +30,67 @@ fn simplify(rules: [Rule]) -> List<Rule> {
   }
 
   simple
+}
+
+// Whether the two sides have the same conditions and verdicts, in the same order.
+pub fn Sides.are_alike(self) -> Bool {
+  if @before.size != @after.size { return false }
+  for at, rule in @before {
+    if rule.verdict != @after[at].verdict or rule.conditions != @after[at].conditions {
+      return false
+    }
+  }
+
+  true
+}
+
+// How long it takes to read all of the rules.
+pub fn Sides.weight(self) -> Int {
+  @before.sum(rule => 1 + rule.conditions.size) + @after.sum(rule => 1 + rule.conditions.size)
+}
+
+pub fn Sides.given(self, fact: Condition) -> Sides {
+  Sides { before: rules_given(@before, fact), after: rules_given(@after, fact) }
+}
+
+// Lighter sides than this are quicker to go through than to divide.
+const min_weight_to_divide = 100
+
+// The bit that most evenly divides the values that the conditions name, as the fact that it's 0. In
+// a long list of one argument's values, the fact and its opposite each leave about half.
+pub fn Sides.dividing_bit(self) -> Condition? {
+  if @weight() < min_weight_to_divide { return none }
+
+  var counts = BitCounts {}
+  counts.add(@before)
+  counts.add(@after)
+
+  var best: Condition? = none, most: u64 = 0
+  for arg in 0..arg_count {
+    for bit in 0..64 {
+      fewer = min(counts.zeros[arg][bit], counts.ones[arg][bit])
+      if fewer <= most { continue }
+      most = fewer
+      best = Condition { arg: u8(arg), mask: u64(1) << bit, value: 0, is_equal: true }
+    }
+  }
+
+  best
+}
+
+// How many conditions compare each bit of each argument with 0, and with 1.
+data BitCounts {
+  zeros: [[u64; 64]; arg_count] = [[0; 64]; arg_count],
+  ones: [[u64; 64]; arg_count] = [[0; 64]; arg_count],
+}
+
+fn BitCounts.add(edit self, rules: [Rule]) {
+  for rule in rules {
+    for each in rule.conditions {
+      for bit in 0..64 {
+        @zeros[each.arg][bit] += ((each.mask ^ each.value) >> bit) & 1
+        @ones[each.arg][bit] += (each.value >> bit) & 1
+      }
+    }
+  }
 }

@@ -1,0 +1,55 @@
+#!/bin/sh
+# Compares policies that are far larger than a real service's, with the built program.
+set -e
+
+# Takes the exit code, the last line that's expected, and the files.
+check() {
+  expected=$1 last=$2
+  shift 2
+  code=0
+  timeout 45 "$PROGRAM" compare "$@" > out || code=$?
+  [ "$code" = "$expected" ]
+  [ "$(tail -n 1 out)" = "$last" ]
+}
+
+# 100,000 rules on separate calls are reversed, and each loses its mask.
+awk 'BEGIN { for (n = 0; n < 100000; n++) print "errno 1", n * 3, "if arg0 & 7 ==", n % 5
+             print "default allow" }' > wide.policy
+sed 's/ & 7//' wide.policy | tac > unmasked.policy
+check 1 'looser: 100000, stricter: 0, different: 0' wide.policy unmasked.policy
+grep -qx 'looser for 299997: errno 1 (line 100000) -> allow (line 1), example 299997 0xc' out
+
+# 10,000 values of one argument are reversed and one is dropped, with a million sampled calls.
+awk 'BEGIN { for (n = 0; n < 10000; n++) print "allow 16 if arg1 ==", n
+             print "default kill" }' > ioctl.policy
+grep -v '== 5000$' ioctl.policy | tac > fewer.policy
+awk 'BEGIN { for (n = 0; n < 1000000; n++) print 16, n, n % 10000 }' > ioctl.sample
+check 0 'sampled: 1000000, changed: 100' ioctl.policy fewer.policy ioctl.sample
+grep -qx 'stricter for 16: allow (line 5001) -> kill (line 1), example 16 0x0 0x1388, sampled 100' out
+
+# They gain a mask, or are reworded as one line.
+sed 's/arg1/arg1 \& 0xffffffff/' ioctl.policy > masked.policy
+check 1 'looser: 10000, stricter: 0, different: 0' ioctl.policy masked.policy
+grep -qx 'looser for 16: kill (line 10001) -> allow (line 8), example 16 0x0 0x100000007' out
+awk 'BEGIN { printf "kill 16 if arg1 != 0"; for (n = 1; n < 10000; n++) printf " and arg1 != %d", n
+             print "\nallow 16\ndefault kill" }' > reworded.policy
+check 0 'looser: 0, stricter: 0, different: 0' ioctl.policy reworded.policy
+
+# 1,500 rules that each test three of 200 bits are too hard to search, unless they stay the same.
+awk 'BEGIN { seed = 1
+             for (n = 0; n < 1500; n++) {
+               printf "errno %d 1", n + 1
+               for (k = 0; k < 3; k++) {
+                 seed = seed * 16807 % 2147483647
+                 bit = 2 ^ (seed % 40)
+                 printf " %s arg%d & %.0f %s 0", k ? "and" : "if", int(seed / 40) % 5, bit,
+                        int(seed / 200) % 2 ? "==" : "!="
+               }
+               print ""
+             } }' > tangle
+{ cat tangle; echo 'default kill'; } > tangled.policy
+{ echo 'log 2'; cat tangled.policy; } > logged.policy
+{ cat tangle; echo 'errno 1 1 2'; echo 'default kill'; } > milder.policy
+check 0 'looser: 0, stricter: 1, different: 0' logged.policy tangled.policy
+check 1 'looser: 1, stricter: 0, different: 0' tangled.policy milder.policy
+grep -qx 'unsettled for 1: the search gave up' out
