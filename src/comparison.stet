@@ -1,8 +1,8 @@
 // Finds every change between two policies, a piece of the call numbers at a time.
 import ./calls { Call, max_number }
 import ./changes { Change }
-import ./pairs { Findings, find_changes }
-import ./reach { Budget, default_effort }
+import ./pairs { Finder, Findings }
+import ./reach { default_effort }
 import ./rules { Policy }
 import ./sides { Sides }
 import ./spans { Spans }
@@ -14,12 +14,12 @@ pub data Extent { numbers: Spans, example: Call }
 pub data Comparison { changes: Map<Change, Extent>, unsettled: Spans }
 
 pub fn Comparison.new(before: Policy, after: Policy, effort: Size = default_effort) -> Comparison {
-  var comparison = Comparison { changes: Map(), unsettled: Spans() }, budget = Budget(effort)
+  var comparison = Comparison { changes: Map(), unsettled: Spans() }, finder = Finder(effort)
   comparison.add_pieces(
     Sides { before: before.rules, after: after.rules },
     0,
     max_number,
-    edit budget,
+    edit finder,
   )
   comparison
 }
@@ -29,15 +29,15 @@ pub fn Comparison.passes(self) -> Bool {
   @unsettled.is_empty() and not @changes.any((change, _) => change.kind() is :looser)
 }
 
-fn Comparison.add_pieces(edit self, candidates: Sides, first: u32, last: u32, edit budget: Budget) {
+fn Comparison.add_pieces(edit self, candidates: Sides, first: u32, last: u32, edit finder: Finder) {
   sides = candidates.within(first, last)
   if sides.boundary(first, last) is some(boundary) {
-    @add_pieces(sides, first, boundary - 1, edit budget)
-    @add_pieces(sides, boundary, last, edit budget)
+    @add_pieces(sides, first, boundary - 1, edit finder)
+    @add_pieces(sides, boundary, last, edit finder)
     return
   }
 
-  @record(find_changes(sides.simplified(), edit budget), first, last)
+  @record(finder.find_changes(sides.simplified()), first, last)
 }
 
 // The pieces come from the lowest up, so a change's first example is its least.

@@ -3,6 +3,7 @@
 import ./calls { Args }
 import ./changes { Change, change_between }
 import ./least { least_past }
+import ./memo { Memo }
 import ./reach { Budget }
 import ./rules { Condition, Rule, contradicts, implies }
 import ./sides { Sides }
@@ -11,11 +12,21 @@ import ./sides { Sides }
 // be lesser arguments.
 pub data Findings { examples: Map<Change, Args>, is_settled: Bool }
 
+// The gaps between a policy's calls tend to have the same rules, so their findings are remembered.
+pub type Finder { budget: Budget, memo: Memo<Sides, Findings> }
+
+pub fn Finder.new(effort: Size) -> Finder { Finder { budget: Budget(effort), memo: Memo() } }
+
 // This looks only at arguments, so the rules should all apply to the same call number.
-pub fn find_changes(sides: Sides, edit budget: Budget) -> Findings {
+pub fn Finder.find_changes(edit self, take sides: Sides) -> Findings {
+  if @memo.answers.get(sides) is some(findings) { return findings }
+
   var examples = Map<Change, Args>()
-  is_settled = search(sides, [], edit examples, edit budget)
-  Findings { examples, is_settled }
+  is_settled = search(sides, [], edit examples, edit @budget)
+  findings = Findings { examples, is_settled }
+  weight = sides.weight() + findings.examples.size
+  @memo.put(sides, findings, weight)
+  findings
 }
 
 // Looks among the arguments that meet the facts. It returns false as soon as a search gives up,

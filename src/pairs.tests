@@ -8,13 +8,13 @@ import ./reach { default_effort }
 import ./rules { Policy }
 
 fn findings_for(before: Policy, after: Policy, number: u32, effort: Size) -> Findings {
-  var budget = Budget(effort)
+  var finder = Finder(effort)
   sides = Sides {
     before: before.rules.filter(rule => rule.covers(number, number)),
     after: after.rules.filter(rule => rule.covers(number, number)),
   }
 
-  find_changes(sides, edit budget)
+  finder.find_changes(sides)
 }
 
 // The arguments are tried in order, so each change keeps its first.

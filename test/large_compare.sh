@@ -19,6 +19,13 @@ sed 's/ & 7//' wide.policy | tac > unmasked.policy
 check 1 'looser: 100000, stricter: 0, different: 0' wide.policy unmasked.policy
 grep -qx 'looser for 299997: errno 1 (line 100000) -> allow (line 1), example 299997 0xc' out
 
+# 100,000 gaps between calls all have the same 50 rules, and a new one above those.
+awk 'BEGIN { for (n = 0; n < 100000; n++) print "allow", n * 3
+             for (n = 0; n < 50; n++) print "errno", n + 1, "any if arg0 ==", n, "and arg1 != 0"
+             print "default kill" }' > gaps.policy
+sed '100000a log any if arg5 != 0' gaps.policy > gaps_logged.policy
+check 1 'looser: 51, stricter: 0, different: 0' gaps.policy gaps_logged.policy
+
 # 10,000 values of one argument are reversed and one is dropped, with a million sampled calls.
 awk 'BEGIN { for (n = 0; n < 10000; n++) print "allow 16 if arg1 ==", n
              print "default kill" }' > ioctl.policy
