@@ -2,17 +2,23 @@
 // lowest arg0, then the lowest arg1, and so on, so the arguments are read as one row of 384 bits,
 // from arg0's highest to arg5's lowest.
 import ./calls { Args, all_bits, arg_count }
+import ./memo { Memo }
 import ./reach { Budget, reach_past }
-import ./rules { Condition, Rule, contradicts, meets_all, remaining, rules_given }
+import ./rules { Condition, Rule, contradicts, meets_all, remaining, rules_given, weight_of }
 
 pub type Least = found(Args) | absent | gave_up
 
+// Pairs of rules often leave the same puzzle, as when a list of values moves to another argument.
+pub type Solver { budget: Budget, memo: Memo<Puzzle, Args> }
+
+pub fn Solver.new(effort: Size) -> Solver { Solver { budget: Budget(effort), memo: Memo() } }
+
 // The earlier rules come from two policies, and should all apply to the same call number.
-pub fn least_past(
+pub fn Solver.least_past(
+  edit self,
   before: [Rule],
   after: [Rule],
   conditions: [Condition],
-  edit budget: Budget,
 ) -> Least {
   // No arguments can have fewer bits set than the equalities ask for, and that's usually enough.
   var args: Args = [0; arg_count]
@@ -23,7 +29,7 @@ pub fn least_past(
   if gets_past(before, after, conditions, args) { return :found(args) }
 
   puzzle = puzzle_for(before, after, conditions) else return :absent
-  match puzzle.solve(edit budget) {
+  match @recall_or_solve(puzzle) {
     :found(more) => for arg in 0..arg_count { args[arg] |= more[arg] }
     :absent => return :absent
     :gave_up => return :gave_up
@@ -31,6 +37,15 @@ pub fn least_past(
 
   if not gets_past(before, after, conditions, args) { panic("the search found a wrong example") }
   :found(args)
+}
+
+fn Solver.recall_or_solve(edit self, take puzzle: Puzzle) -> Least {
+  if @memo.answers.get(puzzle) is some(args) { return :found(args) }
+
+  least = puzzle.solve(edit @budget)
+  weight = puzzle.conditions.size + weight_of(puzzle.earlier)
+  if least is :found(args) { @memo.put(puzzle, args, weight) }
+  least
 }
 
 fn gets_past(before: [Rule], after: [Rule], conditions: [Condition], args: Args) -> Bool {

@@ -4,10 +4,10 @@ import ./reach { default_effort }
 
 // The least arguments that reach the last rule before the default.
 fn least_of_last(text: Str, effort: Size = default_effort) -> Least {
-  var budget = Budget(effort)
+  var solver = Solver(effort)
   rules = parse_policy(text).rules
   at = rules.size - 2
-  least_past(rules[..at], [], rules[at].conditions, edit budget)
+  solver.least_past(rules[..at], [], rules[at].conditions)
 }
 
 fn least_of(rules: [Text]) -> Least { least_of_last(rules.join("\n") + "\ndefault kill") }
@@ -42,7 +42,7 @@ test "a search that runs out of effort says so" {
 }
 
 test "the example is the first that trying all arguments in order finds" (seed: u64) {
-  var rng = random.new(seed), earlier = List<Rule>(), budget = Budget(default_effort)
+  var rng = random.new(seed), earlier = List<Rule>(), solver = Solver(default_effort)
   in_order = small_world_args().sorted_by(args => (args[0], args[5]))
   for line in 0..16 {
     conditions = random_conditions(edit rng, rng.between(0, 3))
@@ -52,10 +52,10 @@ test "the example is the first that trying all arguments in order finds" (seed: 
 
     expected: Least = if first is some(args) { :found(args) } else { :absent }
     cut = rng.between(0, earlier.size)
-    expect least_past(earlier[..cut], earlier[cut..], conditions, edit budget) == expected
+    expect solver.least_past(earlier[..cut], earlier[cut..], conditions) == expected
 
-    var hurried = Budget(rng.below(30))
-    hurried_least = least_past(earlier[..cut], earlier[cut..], conditions, edit hurried)
+    var hurried = Solver(rng.below(30))
+    hurried_least = hurried.least_past(earlier[..cut], earlier[cut..], conditions)
     expect hurried_least == expected or hurried_least == :gave_up
 
     blocked = random_conditions(edit rng, rng.between(1, 3))

@@ -2,9 +2,8 @@
 // whether any arguments are decided by both.
 import ./calls { Args }
 import ./changes { Change, change_between }
-import ./least { least_past }
+import ./least { Solver }
 import ./memo { Memo }
-import ./reach { Budget }
 import ./rules { Condition, Rule, contradicts, implies }
 import ./sides { Sides }
 
@@ -13,16 +12,16 @@ import ./sides { Sides }
 pub data Findings { examples: Map<Change, Args>, is_settled: Bool }
 
 // The gaps between a policy's calls tend to have the same rules, so their findings are remembered.
-pub type Finder { budget: Budget, memo: Memo<Sides, Findings> }
+pub type Finder { solver: Solver, memo: Memo<Sides, Findings> }
 
-pub fn Finder.new(effort: Size) -> Finder { Finder { budget: Budget(effort), memo: Memo() } }
+pub fn Finder.new(effort: Size) -> Finder { Finder { solver: Solver(effort), memo: Memo() } }
 
 // This looks only at arguments, so the rules should all apply to the same call number.
 pub fn Finder.find_changes(edit self, take sides: Sides) -> Findings {
   if @memo.answers.get(sides) is some(findings) { return findings }
 
   var examples = Map<Change, Args>()
-  is_settled = search(sides, [], edit examples, edit @budget)
+  is_settled = search(sides, [], edit examples, edit @solver)
   findings = Findings { examples, is_settled }
   weight = sides.weight() + findings.examples.size
   @memo.put(sides, findings, weight)
@@ -35,7 +34,7 @@ fn search(
   sides: Sides,
   facts: [Condition],
   edit examples: Map<Change, Args>,
-  edit budget: Budget,
+  edit solver: Solver,
 ) -> Bool {
   if sides.are_alike() { return true }
 
@@ -45,19 +44,19 @@ fn search(
 
     // Trying every pair takes quadratic time.
     if zero.weight().pow(2) + one.weight().pow(2) < sides.weight().pow(2) / 16 * 15 {
-      return search(zero, facts + [fact], edit examples, edit budget)
-        and search(one, facts + [fact.negated()], edit examples, edit budget)
+      return search(zero, facts + [fact], edit examples, edit solver)
+        and search(one, facts + [fact.negated()], edit examples, edit solver)
     }
   }
 
-  search_pairs(sides, facts, edit examples, edit budget)
+  search_pairs(sides, facts, edit examples, edit solver)
 }
 
 fn search_pairs(
   sides: Sides,
   facts: [Condition],
   edit examples: Map<Change, Args>,
-  edit budget: Budget,
+  edit solver: Solver,
 ) -> Bool {
   after_counts = sides.after.map(rule => partner_count(rule, sides.before))
   for i, before in sides.before {
@@ -67,7 +66,7 @@ fn search_pairs(
       if i >= after_counts[j] or contradicts(before.conditions, after.conditions) { continue }
 
       conditions = copy before.conditions + after.conditions + facts
-      match least_past(sides.before[..i], sides.after[..j], conditions, edit budget) {
+      match solver.least_past(sides.before[..i], sides.after[..j], conditions) {
         :found(args) => keep_least(edit examples, change, args)
         :absent => {}
         :gave_up => return false

@@ -148,6 +148,9 @@ pub fn rules_given(rules: [Rule], fact: Condition) -> List<Rule> {
   left
 }
 
+// A measure of the time to read the rules, and of the memory to keep them.
+pub fn weight_of(rules: [Rule]) -> Int { rules.sum(rule => 1 + rule.conditions.size) }
+
 // The last rule is the policy's default, so every call has a verdict.
 pub type Policy { pub readonly rules: List<Rule> }
   claim every call: Call { first_match(@rules, call) is not none }

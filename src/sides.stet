@@ -1,7 +1,7 @@
 // The rules of two policies, side by side, as they're narrowed down to fewer and fewer calls.
 import ./calls { arg_count, max_number }
 import ./pieces { middle_boundary, rules_within }
-import ./rules { Condition, Rule, rules_given }
+import ./rules { Condition, Rule, rules_given, weight_of }
 
 pub data Sides { before: List<Rule>, after: List<Rule> }
 
@@ -44,10 +44,7 @@ pub fn Sides.are_alike(self) -> Bool {
   true
 }
 
-// How long it takes to read all of the rules.
-pub fn Sides.weight(self) -> Int {
-  @before.sum(rule => 1 + rule.conditions.size) + @after.sum(rule => 1 + rule.conditions.size)
-}
+pub fn Sides.weight(self) -> Int { weight_of(@before) + weight_of(@after) }
 
 pub fn Sides.given(self, fact: Condition) -> Sides {
   Sides { before: rules_given(@before, fact), after: rules_given(@after, fact) }

@@ -42,6 +42,11 @@ awk 'BEGIN { printf "kill 16 if arg1 != 0"; for (n = 1; n < 10000; n++) printf "
              print "\nallow 16\ndefault kill" }' > reworded.policy
 check 0 'looser: 0, stricter: 0, different: 0' ioctl.policy reworded.policy
 
+# They move to another argument, so each gets past all of the other policy's.
+sed 's/arg1/arg2/' ioctl.policy > moved.policy
+check 1 'looser: 10000, stricter: 10000, different: 0' ioctl.policy moved.policy
+grep -qx 'looser for 16: kill (line 10001) -> allow (line 8), example 16 0x0 0x2710 0x7' out
+
 # 1,500 rules that each test three of 200 bits are too hard to search, unless they stay the same.
 awk 'BEGIN { seed = 1
              for (n = 0; n < 1500; n++) {
