@@ -7,10 +7,36 @@ pub data Ruling { line: Int, verdict: Verdict }
 
 pub data Change { before: Ruling, after: Ruling }
 
+// The change that a call falls under, given the rule that decides it in each policy. The claims
+// refer to this, so it mustn't use the code below.
+pub spec fn change_of(before: Rule?, after: Rule?) -> Change? {
+  was = try before
+  now = try after
+  if was.verdict == now.verdict { return none }
+  Change {
+    before: Ruling { line: was.line, verdict: was.verdict },
+    after: Ruling { line: now.line, verdict: now.verdict },
+  }
+}
+
+// This spells the order out, and mustn't use the code's `strictness`.
+pub spec fn is_milder(now: Verdict, was: Verdict) -> Bool {
+  match was {
+    :allow => false
+    :log => now is :allow
+    :errno(_) => now is :allow | :log
+    :trap => now is :allow | :log | :errno(_)
+    :kill => now is not :kill
+  }
+}
+
 // In the order in which they're reported.
 pub type Kind = looser | stricter | different
 
 pub fn Change.kind(self) -> Kind {
+  claim (result is :looser) == is_milder(@after.verdict, @before.verdict)
+  claim (result is :stricter) == is_milder(@before.verdict, @after.verdict)
+
   was = @before.verdict.strictness()
   now = @after.verdict.strictness()
   if now < was { :looser } else if now > was { :stricter } else { :different }
@@ -20,6 +46,8 @@ pub fn ruling_of(rule: Rule) -> Ruling { Ruling { line: rule.line, verdict: rule
 
 // The change for a call that these two rules decide, or none if it keeps its verdict.
 pub fn change_between(before: Rule, after: Rule) -> Change? {
+  claim result == change_of(before, after)
+
   if before.verdict == after.verdict { return none }
   Change { before: ruling_of(before), after: ruling_of(after) }
 }

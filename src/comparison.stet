@@ -1,9 +1,10 @@
 // Finds every change between two policies, a piece of the call numbers at a time.
 import ./calls { Call, max_number }
-import ./changes { Change }
+import ./changes { Change, change_of, is_milder }
 import ./pairs { Finder, Findings }
+import ./pieces { numbers_are_irrelevant }
 import ./reach { default_effort }
-import ./rules { Policy }
+import ./rules { Policy, first_match }
 import ./sides { Sides }
 import ./spans { Spans }
 
@@ -13,7 +14,24 @@ pub data Extent { numbers: Spans, example: Call }
 // `unsettled` has the numbers for which the search gave up.
 pub data Comparison { changes: Map<Change, Extent>, unsettled: Spans }
 
+spec fn Comparison.lists(self, change: Change, number: u32) -> Bool {
+  @changes.get(change) is some(extent) and extent.numbers.has(number)
+}
+
 pub fn Comparison.new(before: Policy, after: Policy, effort: Size = default_effort) -> Comparison {
+  // A call whose verdict differs is listed under its two lines, unless its number is unsettled.
+  claim every call: Call {
+    if change_of(first_match(before.rules, call), first_match(after.rules, call)) is some(change) {
+      result.lists(change, call.number) or result.unsettled.has(call.number)
+    }
+  }
+
+  // Each example gets its change's two verdicts, from its two lines.
+  claim every change, extent in result.changes {
+    change_of(first_match(before.rules, extent.example), first_match(after.rules, extent.example))
+      == change
+  }
+
   var comparison = Comparison { changes: Map(), unsettled: Spans() }, finder = Finder(effort)
   comparison.add_pieces(
     Sides { before: before.rules, after: after.rules },
@@ -29,7 +47,40 @@ pub fn Comparison.passes(self) -> Bool {
   @unsettled.is_empty() and not @changes.any((change, _) => change.kind() is :looser)
 }
 
+// If a comparison passes, no call gets a milder verdict from the new policy than from the old.
+pub proof fn passing_lets_nothing_through(before: Policy, after: Policy, effort: Size, call: Call) {
+  claim if Comparison.new(before, after, effort) returns comparison and comparison.passes() {
+    first_match(before.rules, call) is some(was)
+      and first_match(after.rules, call) is some(now)
+      and not is_milder(now.verdict, was.verdict)
+  }
+}
+
+// Whether all that was listed or unsettled still is.
+spec fn Comparison.keeps(self, earlier: Comparison) -> Bool {
+  (every number: u32 {
+    if earlier.unsettled.has(number) { @unsettled.has(number) }
+  })
+    and every change: Change, number: u32 {
+      if earlier.lists(change, number) { @lists(change, number) }
+    }
+}
+
 fn Comparison.add_pieces(edit self, candidates: Sides, first: u32, last: u32, edit finder: Finder) {
+  proved require first <= last
+  claim @keeps(old self)
+  claim every call: Call {
+    if first <= call.number <= last and candidates.change_for(call) is some(change) {
+      @lists(change, call.number) or @unsettled.has(call.number)
+    }
+  }
+
+  claim every change, extent in @changes {
+    (old @changes).get(change)?.example == extent.example
+      or (first <= extent.example.number <= last
+        and candidates.change_for(extent.example) == change)
+  }
+
   sides = candidates.within(first, last)
   if sides.boundary(first, last) is some(boundary) {
     @add_pieces(sides, first, boundary - 1, edit finder)
@@ -37,11 +88,31 @@ fn Comparison.add_pieces(edit self, candidates: Sides, first: u32, last: u32, ed
     return
   }
 
+  prove every call: Call {
+    if first <= call.number <= last { sides.change_for(call) == sides.change_at(call.args) }
+  } by {
+    numbers_are_irrelevant(sides.before, call)
+    numbers_are_irrelevant(sides.after, call)
+  }
+
   @record(finder.find_changes(sides.simplified()), first, last)
 }
 
 // The pieces come from the lowest up, so a change's first example is its least.
 fn Comparison.record(edit self, findings: Findings, first: u32, last: u32) {
+  claim @keeps(old self)
+  claim every number: u32 {
+    if first <= number <= last {
+      (findings.is_settled or @unsettled.has(number))
+        and every change, _ in findings.examples { @lists(change, number) }
+    }
+  }
+
+  claim every change, extent in @changes {
+    (old @changes).get(change)?.example == extent.example
+      or (extent.example.number == first and findings.examples.get(change) == extent.example.args)
+  }
+
   if not findings.is_settled { @unsettled.add(first, last) }
   for change, args in findings.examples {
     example = Call { number: first, args }

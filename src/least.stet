@@ -4,9 +4,14 @@
 import ./calls { Args, all_bits, arg_count }
 import ./memo { Memo }
 import ./reach { Budget, reach_past }
-import ./rules { Condition, Rule, contradicts, meets_all, remaining, rules_given, weight_of }
+import ./rules { Condition, Rule, all_hold, contradicts, is_caught, meets_all, remaining }
+import ./rules { rules_given, weight_of }
 
 pub type Least = found(Args) | absent | gave_up
+
+pub spec fn is_past(before: [Rule], after: [Rule], conditions: [Condition], args: Args) -> Bool {
+  all_hold(conditions, args) and not is_caught(before, args) and not is_caught(after, args)
+}
 
 // Pairs of rules often leave the same puzzle, as when a list of values moves to another argument.
 pub type Solver { budget: Budget, memo: Memo<Puzzle, Args> }
@@ -20,6 +25,11 @@ pub fn Solver.least_past(
   after: [Rule],
   conditions: [Condition],
 ) -> Least {
+  claim if result is :found(args) { is_past(before, after, conditions, args) }
+  claim every args: Args {
+    if result is :absent { not is_past(before, after, conditions, args) }
+  }
+
   // No arguments can have fewer bits set than the equalities ask for, and that's usually enough.
   var args: Args = [0; arg_count]
   for each in conditions {
@@ -40,6 +50,10 @@ pub fn Solver.least_past(
 }
 
 fn Solver.recall_or_solve(edit self, take puzzle: Puzzle) -> Least {
+  claim every args: Args {
+    if result is :absent { not (old puzzle).is_answer(args) }
+  }
+
   if @memo.answers.get(puzzle) is some(args) { return :found(args) }
 
   least = puzzle.solve(edit @budget)
@@ -49,6 +63,8 @@ fn Solver.recall_or_solve(edit self, take puzzle: Puzzle) -> Least {
 }
 
 fn gets_past(before: [Rule], after: [Rule], conditions: [Condition], args: Args) -> Bool {
+  claim result == is_past(before, after, conditions, args)
+
   meets_all(conditions, args)
     and not before.any(rule => meets_all(rule.conditions, args))
     and not after.any(rule => meets_all(rule.conditions, args))
@@ -57,11 +73,27 @@ fn gets_past(before: [Rule], after: [Rule], conditions: [Condition], args: Args)
 // What's left to meet and to get past, once the equalities have settled their own bits.
 data Puzzle { conditions: List<Condition>, earlier: List<Rule> }
 
+spec fn Puzzle.is_answer(self, args: Args) -> Bool {
+  all_hold(@conditions, args) and not is_caught(@earlier, args)
+}
+
 // Returns none if the conditions plainly contradict each other.
 fn puzzle_for(before: [Rule], after: [Rule], conditions: [Condition]) -> Puzzle? {
+  claim every args: Args {
+    if is_past(before, after, conditions, args) {
+      result is some(puzzle) and puzzle.is_answer(args)
+    }
+  }
+
   var earlier = rivals(before, conditions), left = copy conditions
   earlier.append(rivals(after, conditions))
   for fact in conditions {
+    invariant every args: Args {
+      if is_past(before, after, conditions, args) {
+        all_hold(left, args) and not is_caught(earlier, args)
+      }
+    }
+
     if not fact.is_equal { continue }
     left = try remaining(left, fact)
     earlier = rules_given(earlier, fact)
@@ -76,6 +108,10 @@ fn rivals(rules: [Rule], conditions: [Condition]) -> List<Rule> {
 
 // Starts from all zeros, and sets one bit at a time, each as far along the row as it can be.
 fn Puzzle.solve(self, edit budget: Budget) -> Least {
+  claim every args: Args {
+    if result is :absent { not @is_answer(args) }
+  }
+
   match reach_past(@earlier, @conditions, edit budget) {
     :reachable => {}
     :unreachable => return :absent

@@ -55,11 +55,19 @@ pub fn rules_out(fact: Condition, conditions: [Condition]) -> Bool {
 
 // Whether the facts plainly make all of the conditions true. They do if they're those conditions.
 pub fn implies(facts: [Condition], conditions: [Condition]) -> Bool {
+  claim every args: Args {
+    if result and all_hold(facts, args) { all_hold(conditions, args) }
+  }
+
   conditions.all(condition => facts.any(fact => condition.given(fact) is :met))
 }
 
 // Whether the two lists plainly can't both hold.
 pub fn contradicts(facts: [Condition], conditions: [Condition]) -> Bool {
+  claim every args: Args {
+    if result and all_hold(facts, args) { not all_hold(conditions, args) }
+  }
+
   facts.any(fact => rules_out(fact, conditions))
 }
 
@@ -85,6 +93,8 @@ pub fn remaining(conditions: [Condition], fact: Condition) -> List<Condition>? {
 
 // The same as `all_hold`, for code that runs.
 pub fn meets_all(conditions: [Condition], args: Args) -> Bool {
+  claim result == all_hold(conditions, args)
+
   conditions.all(condition => condition.holds(args))
 }
 
@@ -137,10 +147,24 @@ pub spec fn is_caught(rules: [Rule], args: Args) -> Bool {
   any rule in rules { all_hold(rule.conditions, args) }
 }
 
+// Whether the two lists give these arguments the same verdict, from the same line.
+pub spec fn decide_alike(a: [Rule], b: [Rule], args: Args) -> Bool {
+  first_met(a, args)?.line == first_met(b, args)?.line
+    and first_met(a, args)?.verdict == first_met(b, args)?.verdict
+}
+
 // What's left of the rules once the fact is known to hold.
 pub fn rules_given(rules: [Rule], fact: Condition) -> List<Rule> {
+  claim every args: Args {
+    if fact.holds(args) { decide_alike(result, rules, args) }
+  }
+
   var left = List<Rule>()
-  for rule in rules {
+  for at, rule in rules {
+    invariant every args: Args {
+      if fact.holds(args) { decide_alike(left, rules[..at], args) }
+    }
+
     conditions = remaining(rule.conditions, fact) else continue
     left.push(Rule { ..rule, conditions })
   }

@@ -1,11 +1,29 @@
 // The rules of two policies, side by side, as they're narrowed down to fewer and fewer calls.
-import ./calls { arg_count, max_number }
+import ./calls { Args, Call, arg_count, max_number }
+import ./changes { Change, change_of }
 import ./pieces { middle_boundary, rules_within }
-import ./rules { Condition, Rule, rules_given, weight_of }
+import ./rules {
+  Condition, Rule, all_hold, decide_alike, first_match, first_met, rules_given, weight_of,
+}
 
 pub data Sides { before: List<Rule>, after: List<Rule> }
 
+pub spec fn Sides.change_for(self, call: Call) -> Change? {
+  change_of(first_match(@before, call), first_match(@after, call))
+}
+
+// The same, if the rules are known to apply to the call's number.
+pub spec fn Sides.change_at(self, args: Args) -> Change? {
+  change_of(first_met(@before, args), first_met(@after, args))
+}
+
 pub fn Sides.within(self, first: u32, last: u32) -> Sides {
+  claim every rule in result.before { rule.first <= last and first <= rule.last }
+  claim every rule in result.after { rule.first <= last and first <= rule.last }
+  claim every call: Call {
+    if first <= call.number <= last { result.change_for(call) == @change_for(call) }
+  }
+
   Sides { before: rules_within(@before, first, last), after: rules_within(@after, first, last) }
 }
 
@@ -16,15 +34,25 @@ pub fn Sides.boundary(self, first: u32, last: u32) -> u32? {
 
 // For rules that all apply to one piece of the call numbers.
 pub fn Sides.simplified(self) -> Sides {
+  claim every args: Args { result.change_at(args) == @change_at(args) }
+
   Sides { before: simplify(@before), after: simplify(@after) }
 }
 
 // Forgets the numbers, drops the repeats that a line's overlapping entries make, and rewords each
 // `!=` on one bit as an `==`, which is what negating it twice does.
 fn simplify(rules: [Rule]) -> List<Rule> {
+  claim every args: Args { decide_alike(result, rules, args) }
+
   var simple = List<Rule>()
-  for rule in rules {
+  for at, rule in rules {
+    invariant every args: Args { decide_alike(simple, rules[..at], args) }
+
     conditions = rule.conditions.map(condition => condition.negated().negated())
+    prove every args: Args {
+      all_hold(conditions, args) == all_hold(rule.conditions, args)
+    }
+
     if simple.last() is some(previous) and previous.conditions == conditions { continue }
     simple.push(Rule { ..rule, first: 0, last: max_number, conditions })
   }
@@ -34,8 +62,16 @@ fn simplify(rules: [Rule]) -> List<Rule> {
 
 // Whether the two sides have the same conditions and verdicts, in the same order.
 pub fn Sides.are_alike(self) -> Bool {
+  claim every args: Args {
+    if result { @change_at(args) is none }
+  }
+
   if @before.size != @after.size { return false }
   for at, rule in @before {
+    invariant every args: Args {
+      first_met(@before[..at], args)?.verdict == first_met(@after[..at], args)?.verdict
+    }
+
     if rule.verdict != @after[at].verdict or rule.conditions != @after[at].conditions {
       return false
     }
@@ -47,6 +83,10 @@ pub fn Sides.are_alike(self) -> Bool {
 pub fn Sides.weight(self) -> Int { weight_of(@before) + weight_of(@after) }
 
 pub fn Sides.given(self, fact: Condition) -> Sides {
+  claim every args: Args {
+    if fact.holds(args) { result.change_at(args) == @change_at(args) }
+  }
+
   Sides { before: rules_given(@before, fact), after: rules_given(@after, fact) }
 }
 

@@ -17,7 +17,13 @@ pub fn Spans.new() -> Spans {
   Spans {}
 }
 
-pub fn Spans.is_empty(self) -> Bool { @list.is_empty() }
+pub fn Spans.is_empty(self) -> Bool {
+  claim every number: u32 {
+    if result { not @has(number) }
+  }
+
+  @list.is_empty()
+}
 
 // The range mustn't start below the one that was added before it.
 pub fn Spans.add(edit self, first: u32, last: u32) {
