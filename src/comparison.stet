@@ -26,6 +26,16 @@ pub fn Comparison.new(before: Policy, after: Policy, effort: Size = default_effo
     }
   }
 
+  // A number is listed only if some call with that number falls under the change.
+  claim every change: Change, number: u32 {
+    if result.lists(change, number) {
+      any call: Call {
+        call.number == number
+          and change_of(first_match(before.rules, call), first_match(after.rules, call)) == change
+      }
+    }
+  }
+
   // Each example gets its change's two verdicts, from its two lines.
   claim every change, extent in result.changes {
     change_of(first_match(before.rules, extent.example), first_match(after.rules, extent.example))
@@ -75,6 +85,14 @@ fn Comparison.add_pieces(edit self, candidates: Sides, first: u32, last: u32, ed
     }
   }
 
+  claim every change: Change, number: u32 {
+    if @lists(change, number) and not (old self).lists(change, number) {
+      first <= number <= last and any call: Call {
+        call.number == number and candidates.change_for(call) == change
+      }
+    }
+  }
+
   claim every change, extent in @changes {
     (old @changes).get(change)?.example == extent.example
       or (first <= extent.example.number <= last
@@ -95,7 +113,14 @@ fn Comparison.add_pieces(edit self, candidates: Sides, first: u32, last: u32, ed
     numbers_are_irrelevant(sides.after, call)
   }
 
-  @record(finder.find_changes(sides.simplified()), first, last)
+  findings = finder.find_changes(sides.simplified())
+  prove every change, args in findings.examples {
+    every number: u32 {
+      if first <= number <= last { candidates.change_for(Call { number, args }) == change }
+    }
+  }
+
+  @record(findings, first, last)
 }
 
 // The pieces come from the lowest up, so a change's first example is its least.
@@ -105,6 +130,12 @@ fn Comparison.record(edit self, findings: Findings, first: u32, last: u32) {
     if first <= number <= last {
       (findings.is_settled or @unsettled.has(number))
         and every change, _ in findings.examples { @lists(change, number) }
+    }
+  }
+
+  claim every change: Change, number: u32 {
+    if @lists(change, number) and not (old self).lists(change, number) {
+      first <= number <= last and findings.examples.has(change)
     }
   }
 
