@@ -1,7 +1,8 @@
 # sysfilter
 
 Turns a service's system call policy into a compact decision graph with the frequent calls first,
-and enforces it on simulated processes. Build it with `stet build`, which writes tmp/main.
+enforces it on simulated processes, and shows what an edit of it changes. Build it with `stet build`,
+which writes tmp/main.
 
 ## Building a filter
 
@@ -20,7 +21,7 @@ and enforces it on simulated processes. Build it with `stet build`, which writes
     calls: 10000, refused: 10, comparisons per call: 0.67
 
 The sample is optional, and `--graph` lists the nodes. The bitmap has the calls below 1024 that are
-allowed whatever their arguments, and they take no comparisons. `--no-bitmap`, on either command,
+allowed whatever their arguments, and they take no comparisons. `--no-bitmap`, on `build` or `run`,
 sends every call through the graph.
 
 A **policy** has a rule on each line, and one default. The first rule that matches a call decides it.
@@ -83,8 +84,40 @@ A **trace** has one of these on each line:
 | `call PROCESS NUMBER [ARG]...` | Its filters decide the call, and the strictest verdict wins |
 | `exit PROCESS` | It ends |
 
-Both commands exit with 0 even if they report refusals or unreachable rules, and with 2 for a file
-that can't be read or has a mistake, or for output that can't be written.
+`build` and `run` exit with 0 even if they report refusals or unreachable rules. Every command exits
+with 2 for a file that can't be read or has a mistake, or for output that can't be written.
+
+## Comparing two policies
+
+`compare OLD NEW [SAMPLE]` shows what an edit does to every possible call. Here, line 9 was meant to
+permit IPv6, and it also permits raw sockets, though no sampled call shows that:
+
+    $ tmp/main compare examples/web.policy examples/edited.policy examples/web.sample
+    looser for 41: errno 97 (line 10) -> allow (line 9), example 41 0x2, sampled 0
+    stricter for 202: allow (line 12) -> log (line 12), example 202 0x0 0x1, sampled 1000
+    different for 257: errno 13 (line 7) -> errno 30 (line 7), example 257 0x0 0x0 0x1, sampled 10
+    looser: 1, stricter: 1, different: 1
+    sampled: 10000, changed: 1010
+
+A *change* is a pair of lines with different verdicts, one from each policy, where some call is
+decided by both. Moving, splitting or rewording rules is no change if every call keeps its verdict.
+
+| Part | Meaning |
+|-|-|
+| `looser`, `stricter`, `different` | NEW's verdict is milder, or stricter, or both are errnos. Changes are listed in that order, and then by example |
+| `for 41 43-45` | The numbers of all the calls that both lines decide |
+| `errno 97 (line 10) -> allow (line 9)` | OLD's verdict and line, and NEW's |
+| `example 41 0x2` | The least of those calls, by number, then arg0 and so on. It can be pasted into a sample |
+| `sampled 10` | With a sample, how many of its calls both lines decide |
+| `sampled: 10000, changed: 1010` | With a sample, all its calls, and those whose verdict differs |
+
+On a contrived policy the search can give up, and a line such as `unsettled for 60 70-72: the search
+gave up` then follows the changes. For those numbers, changes may be missing and an example needn't be
+the least. The sample's counts are still exact. A number is never unsettled if its rules have the same
+conditions and verdicts, in the same order, in both policies.
+
+**`compare` exits with 1 if any change is looser or any number is unsettled,** so it can stop a
+release. Otherwise it exits with 0, even if a stricter policy would break the sample's traffic.
 
 ## What's proved
 
@@ -119,6 +152,16 @@ that can't be read or has a mistake, or for output that can't be written.
 - An event is refused only if its process is unknown or has had its `exit`, its new name is taken, or
   its policy fails to load (`Simulation.play`).
 
+**Comparing two policies**, for every call:
+- If the comparison passes, no call gets a milder verdict from NEW than from OLD
+  (`passing_lets_nothing_through`). Turning that into the exit code is only tested.
+- A call whose verdict differs has its number listed under the change for its two lines, unless that
+  number is unsettled. A number is listed only under changes that some call with it has
+  (`Comparison.new`). A change is looser or stricter exactly when NEW's verdict is milder or stricter
+  (`Change.kind`).
+- Each example gets its change's two verdicts, from its two lines (`Comparison.new`). That rests on a
+  check: the search's answer is tried against the rules on every call, and a wrong one would panic.
+
 The proofs don't rule out a panic, and say nothing of time or memory. That the graph has no cycle is
 checked as each node is added.
 
@@ -136,6 +179,11 @@ checked as each node is added.
   search is also tried among dozens of rules on other bits. Finding hidden rules is NP-hard, so on a
   contrived policy the search can give up. It then says so and keeps the rule, and the bitmap may lack
   that call.
+- What `compare` prints and exits with, that each example is the least, and the sample's counts. For
+  drawn policies and edits over a few bits, the whole output is compared with trying all calls.
+- That `compare` settles what it should, since the proofs would allow it to give up on every number.
+  Drawn policies and the large ones in test/large_compare.sh have to be settled, and so does a number
+  with the same rules on both sides when no effort at all is allowed.
 - That frequent calls come first and the graph is small. The layout is a heuristic, and not optimal.
   On drawn policies, a sample's calls take no more comparisons than they would with no sample, though
   a contrived policy can break that.
@@ -165,14 +213,33 @@ that it can't settle for many at once is searched for in each, so the worst case
 Hard searches share a budget of a few seconds for the whole policy. The last two policies spend it,
 and most of their lines are reported as "may be unreachable". That never affects a verdict.
 
+Comparing takes:
+
+| Policies | Time | Memory |
+|-|-:|-:|
+| 400 random lines on 300 calls, with six lines and the default edited | 0.1 s | 13 MB |
+| 100,000 rules on separate calls, all of them changed | 0.5 s | 120 MB |
+| 100,000 calls with gaps between them, then 50 conditional `any` rules, and one more in NEW | 2 s | 170 MB |
+| A line of a million entries in each | 2 s | 640 MB |
+| 10,000 values of one argument, shuffled and all changed | 0.1 s | 15 MB |
+| 10,000 values of one argument, moved to another argument | 11 s | 20 MB |
+| 2,000 nested ranges, with one removed | 2 s | 20 MB |
+| 1,500 rules that each test three random bits, with one removed, which is unsettled | 5 s | 14 MB |
+
+For each piece, `compare` searches every pair of rules that could decide the same call, after dividing
+any long list of one argument's values. Rules that keep their order need no search, so it's slowest
+when many overlapping rules are reordered or replaced.
+
 ## The code
 
 | Files in src/ | Job |
 |-|-|
 | grammar, rules | What a policy's lines and its rules mean, which the claims refer to |
 | reach, sifting, spans | The search for hidden rules, and the call numbers for which each line isn't hidden |
-| plan, switches | Rules become shared many-way switches, with no regard to traffic |
+| pieces, plan, switches | Rules become shared many-way switches, with no regard to traffic |
 | layout, graph | The sample orders each switch's comparisons |
 | bitmap, filter, kernel | Enforcing them |
+| changes, comparison, impact | What a change is, all the changes between two policies, and the sample's calls under each |
+| sides, pairs, least, memo | The search for one piece's changes, and for their least examples |
 | words, policy_file, sample, events, inputs | Reading files |
-| main, report, simulation, tally | The commands |
+| main, report, change_report, simulation, tally | The commands |
