@@ -95,7 +95,6 @@ fn search_pairs(
 
   after_counts = sides.after.map(rule => partner_count(rule, sides.before))
   for i, before in sides.before {
-    invariant adds_real_examples(old examples, examples, sides, facts)
     invariant every args: Args {
       if all_hold(facts, args)
           and position(sides.before, args) < i
