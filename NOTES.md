@@ -1,14 +1,22 @@
 # Notes
 
 ## Open questions about the spec
-None.
+- **Should `replace` ever be able to loosen a process's policy?** Its ticket doesn't say, but
+  `replace web web open` would then shed a filter, even an inherited one, and rule 5 forbids that. So
+  it's refused unless `compare OLD NEW` would exit with 0, and a revision that permits more needs a
+  newly started process. Allowing it would take a change to rule 5, and a way to say who may do it.
+- **Is a looser NEW acceptable if another of the process's filters covers the difference?** For now it's
+  refused, since rule 5 is about each filter.
+- **May a replacement change an errno?** For now it may, even in an inherited filter, since the call is
+  still refused and `compare` passes it. No other event can turn one errno into another.
 
 ## Rules that must always hold
 1. The graph gives every call the verdict that I'd get by reading my rules in order.
 2. The traffic sample changes how fast a verdict is reached, and never which verdict it is.
 3. The bitmap never lets through a call that the rules would refuse or log.
 4. With several filters attached, the strictest verdict wins.
-5. Neither a process nor its children can shed a filter.
+5. Neither a process nor its children can shed a filter. One can be replaced only by a filter that
+   gives no call a milder verdict.
 6. I can delete every entry and every rule's line that's reported as unreachable, all at once, and no
    call's verdict changes.
 7. A filter is built from every range and condition that I wrote, or else my policy is refused.
@@ -19,6 +27,8 @@ None.
 11. Every call whose verdict differs falls under a printed change, unless its number is reported as
     unsettled.
 12. Every example really gets the two verdicts shown, from the two lines shown.
+13. A replacement affects no process but the one that it names, and the children that it forks later.
+14. A refused replacement changes nothing.
 
 ## Other rules
 - Each number or range on a rule's line is an *entry*. It's *hidden* if its line decides no call whose
@@ -58,9 +68,15 @@ None.
 - A name in a trace has letters, digits, `_`, `-` and `.`, and can't be used for a second process. An
   event for a process that's unknown, or that has had its `exit`, is a mistake.
 - A NAME.sample that's a broken link counts as no sample.
-- Attaching a policy that a process already has changes nothing.
+- Attaching a policy that a process already has changes nothing. One that it has replaced can be
+  attached again, and goes last.
 - A process's filters run oldest first, and stop at a `kill`. Each is skipped if its own bitmap has
-  the call.
+  the call. A replacement is as old as the filter whose place it took, so its errno wins over later ones.
+- A replacement is refused for the first of these that applies: the process lacks OLD, it has NEW, NEW
+  is found to be looser, or the search gave up. Each pair of policies gets the whole of `compare`'s
+  budget, so the last two don't depend on the rest of the trace.
+- A refused replacement counts nowhere in the table or the totals, and doesn't affect the exit code.
+- `replace` reads NEW and its sample even if it's skipped or refused, and never reads OLD's file.
 - `run` prints refusals as it goes, so those before a mistake in the trace still appear.
 
 ### Decided by the owner
