@@ -53,8 +53,10 @@ pub fn Comparison.new(before: Policy, after: Policy, effort: Size = default_effo
 }
 
 // Whether the new policy is known to be at least as strict as the old one, for every call.
-pub fn Comparison.passes(self) -> Bool {
-  @unsettled.is_empty() and not @changes.any((change, _) => change.kind() is :looser)
+pub fn Comparison.passes(self) -> Bool { @unsettled.is_empty() and not @finds_looser() }
+
+pub fn Comparison.finds_looser(self) -> Bool {
+  @changes.any((change, _) => change.kind() is :looser)
 }
 
 // If a comparison passes, no call gets a milder verdict from the new policy than from the old.

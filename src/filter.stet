@@ -8,6 +8,7 @@ import ./rules { Policy, Rule, first_match, idle_entries_can_be_deleted }
 import ./sample { Seen }
 
 pub type Filter {
+  pub readonly policy: Policy,
   pub readonly plan: Plan,
   pub readonly graph: Graph,
   pub readonly always_allowed: Bitmap,
@@ -19,11 +20,11 @@ pub type Filter {
 
 pub spec fn Filter.verdict_for(self, call: Call) -> Verdict { @graph.verdict_for(call) else :kill }
 
-pub fn Filter.new(policy: Policy, sample: [Seen], has_bitmap: Bool = true) -> Filter {
+pub fn Filter.new(take policy: Policy, sample: [Seen], has_bitmap: Bool = true) -> Filter {
   // Whatever the sample, a call gets the verdict of the first rule that it matches, and that rule's
   // line is never reported as unreachable, as a whole or for any range that has the call's number.
   claim every call: Call {
-    first_match(policy.rules, call) is some(rule)
+    first_match((old policy).rules, call) is some(rule)
       and result.verdict_for(call) == rule.verdict
       and every first: u32, last: u32 {
         if first <= call.number <= last {
@@ -42,7 +43,7 @@ pub fn Filter.new(policy: Policy, sample: [Seen], has_bitmap: Bool = true) -> Fi
   }
 
   graph = lay_out(plan, profile)
-  Filter { plan, graph, always_allowed }
+  Filter { policy, plan, graph, always_allowed }
 }
 
 // Any entries that are found unreachable, by themselves or with their whole line, can be deleted

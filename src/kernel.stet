@@ -1,6 +1,9 @@
-// A simulated kernel. Its processes inherit filters and may add more, and nothing takes one away.
+// A simulated kernel. Its processes inherit filters and may add more. Nothing takes one away,
+// except to put one that's at least as strict in its place.
 import ./bitmap { Bitmap }
 import ./calls { Call, Verdict }
+import ./changes { is_milder }
+import ./comparison { Comparison }
 import ./filter { Filter }
 import ./graph { Decision }
 
@@ -9,9 +12,14 @@ pub type Pid = index of Kernel.processes
 
 pub type State = running | exited | killed
 
+// Why a replacement was turned down. It's `unsettled` if the search couldn't tell whether it's
+// looser.
+pub type Objection = lacks_old | has_new | looser | unsettled
+
 pub type Process {
   pub readonly state: State = :running,
-  pub readonly filters: List<FilterId> = [],  // oldest first
+  // oldest first, and a replacement is as old as its place
+  pub readonly filters: List<FilterId> = [],
 
   // The calls that are in every one of those filters' bitmaps.
   always_allowed: Bitmap = Bitmap.full(),
@@ -31,16 +39,27 @@ pub type Kernel {
     }
   }
 
-  // No filter is ever changed, or taken from a process, and a process that has ended stays ended.
+  // No filter is ever changed, or shed by a process, and a process that has ended stays ended.
   claim every method {
     (old @filters).size <= @filters.size
       and (old @processes).size <= @processes.size
       and every at, filter in old @filters { identical(@filters[at], filter) }
       and every at, process in old @processes {
-        process.filters.is_prefix_of(@processes[at].filters)
+        upholds(@filters, @processes[at].filters, process.filters)
           and (process.state is :running or @processes[at].state == process.state)
       }
   }
+
+pub spec fn is_as_strict(now: Filter, was: Filter) -> Bool {
+  every call: Call { not is_milder(now.verdict_for(call), was.verdict_for(call)) }
+}
+
+// Whether each filter that a process had is still in its place, or else one that's as strict is.
+pub spec fn upholds(filters: [Filter], now: [FilterId], before: [FilterId]) -> Bool {
+  before.size <= now.size and every at, id in before {
+    now[at] == id or is_as_strict(filters[Int(now[at])], filters[Int(id)])
+  }
+}
 
 // What each of a process's filters says about a call.
 pub spec fn Kernel.verdicts(self, pid: Pid, call: Call) -> [Verdict] {
@@ -128,6 +147,27 @@ pub fn Kernel.attach(edit self, pid: Pid, filter: FilterId) {
   process.always_allowed.intersect(@filters[filter].always_allowed)
 }
 
+// Puts `incoming` in the place of `outgoing`, or else says why not.
+pub fn Kernel.replace(edit self, pid: Pid, outgoing: FilterId, incoming: FilterId) -> Objection? {
+  require @is_running(pid)
+
+  edit process = @processes[pid]
+  at = process.filters.find(outgoing) else return :lacks_old
+  if process.filters.has(incoming) { return :has_new }
+  if judge(@filters[outgoing], @filters[incoming]) is some(objection) { return objection }
+
+  process.filters[at] = incoming
+  process.always_allowed.intersect(@filters[incoming].always_allowed)
+  none
+}
+
+// To swap a filter for a looser one would be to shed it, so one that may be looser won't do either.
+fn judge(outgoing: Filter, incoming: Filter) -> Objection? {
+  comparison = Comparison(outgoing.policy, incoming.policy)
+  if comparison.passes() { return none }
+  if comparison.finds_looser() { :looser } else { :unsettled }
+}
+
 pub fn Kernel.exit(edit self, pid: Pid) {
   require @is_running(pid)
   claim @changed_only(pid, old self)
@@ -155,7 +195,7 @@ pub fn Kernel.call(edit self, pid: Pid, call: Call) -> Decision {
   decision
 }
 
-// Among equally strict verdicts the oldest filter's wins, so a child can't even change an errno.
+// Among equally strict verdicts the oldest filter's wins, so adding one can't even change an errno.
 fn Kernel.decide(self, pid: Pid, call: Call) -> Decision {
   claim result.verdict == strictest_of(@verdicts(pid, call))
 

@@ -3,8 +3,10 @@ import ./calls { Verdict }
 import ./fixtures { parse_policy, plain_verdict, random_policy, small_world_calls }
 import ./rules { Policy }
 
+fn Kernel.load_text(edit self, policy: Str) -> FilterId { @load(Filter(parse_policy(policy), [])) }
+
 fn Kernel.attach_text(edit self, pid: Pid, policy: Str) {
-  filter = @load(Filter(parse_policy(policy), []))
+  filter = @load_text(policy)
   @attach(pid, filter)
 }
 
@@ -51,6 +53,52 @@ test "comparisons add up over the filters whose bitmaps lack the call" {
   expect kernel.call(pid, Call { number: 6 }).comparisons == 0
   expect kernel.call(pid, Call { number: 7 }).comparisons == 2
   expect kernel.call(pid, Call { number: 8 }).comparisons == 1
+}
+
+test "an inherited filter can be replaced only by one that's as strict, even on a single call" {
+  a = each(0..5)
+  b = each(0..5)
+  var kernel = Kernel()
+  rare = "4294967295 if arg5 == 0xffffffffffffffff"
+  outgoing = kernel.load_text("{mildest_first[a]} {rare}\ndefault log")
+  incoming = kernel.load_text("{mildest_first[b]} {rare}\ndefault trap")
+  parent = kernel.start()
+  kernel.attach(parent, outgoing)
+  child = kernel.fork(parent)
+
+  before = copy kernel.processes
+  expect kernel.replace(child, outgoing, incoming) == if b < a { :looser } else { none }
+  expect (kernel.processes == before) == (b < a)
+
+  call = Call { number: u32.max_value(), args: [u64.max_value(); 6] }
+  expect kernel.call(child, call).verdict == mildest_first[max(a, b)]
+  expect kernel.call(parent, call).verdict == mildest_first[a]
+}
+
+test "a replacement takes its place in the order, and the bitmap doesn't skip it" {
+  var kernel = Kernel()
+  pid = kernel.start()
+  outgoing = kernel.load_text("errno 1 7\ndefault allow")
+  kernel.attach(pid, outgoing)
+  kernel.attach_text(pid, "errno 2 7 8\ndefault allow")
+  incoming = kernel.load_text("errno 3 7-9\ndefault allow")
+  expect kernel.replace(pid, outgoing, incoming) is none
+  expect kernel.call(pid, Call { number: each(7, 8, 9) }).verdict == :errno(3)
+}
+
+test "lacking the old filter is the first objection, and having the new one is the second" {
+  var kernel = Kernel()
+  pid = kernel.start()
+  (absent, strict, open) = (
+    kernel.load_text("default kill"),
+    kernel.load_text("default trap"),
+    kernel.load_text("default allow"),
+  )
+  kernel.attach(pid, strict)
+  kernel.attach(pid, open)
+  expect kernel.replace(pid, absent, each(absent, open)) == :lacks_old
+  expect kernel.replace(pid, strict, each(strict, open)) == :has_new
+  expect kernel.processes[pid].filters == [strict, open]
 }
 
 test "a family of processes agrees with a model that keeps lists of policies" (seed: u64) {

@@ -70,7 +70,7 @@ fn build(options: Build, has_bitmap: Bool) {
   filter = Filter(policy, sample, has_bitmap)
 
   var sections = List<Text>()
-  sections.push(report.describe_filter(policy, filter))
+  sections.push(report.describe_filter(filter))
   if options.sample is not none { sections.push(report.describe_sample(filter, sample)) }
   if options.graph { sections.push(report.describe_graph(filter.graph)) }
   io.with_stdout(add => add(sections.join("\n")))

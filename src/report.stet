@@ -10,11 +10,12 @@ import ./sample { Seen }
 import ./switches { Field, Target }
 import ./tally { Tally }
 
-pub fn describe_filter(policy: Policy, filter: Filter) -> Text {
+pub fn describe_filter(filter: Filter) -> Text {
   depth = filter.graph.depth().with_noun("comparison", "comparisons")
   var text = "graph: {filter.graph.nodes.size.with_noun("node", "nodes")}, at most {depth} deep\n"
   text.add("bitmap: {filter.always_allowed.count().with_noun("call", "calls")}\n")
-  for entries in policy.rules.chunks_by(rule => rule.line).sorted_by(entries => entries[0].line) {
+  lines = filter.policy.rules.chunks_by(rule => rule.line)
+  for entries in lines.sorted_by(entries => entries[0].line) {
     line = entries[0].line
     match filter.plan.reach_of(line) {
       :reachable => {

@@ -6,7 +6,7 @@ import unicode
 import ./calls { Call, Verdict }
 import ./events { Action, Event }
 import ./filter { Filter }
-import ./kernel { FilterId, Kernel, Pid, Process, strictest_of }
+import ./kernel { FilterId, Kernel, Pid, Process, strictest_of, upholds }
 import ./tally { Tally }
 import ./words { LineError }
 
@@ -35,14 +35,14 @@ pub type Simulation {
       and every other, each in @policies { other == name or each != id }
   }
 
-  // A name always means the same process, which keeps its filters and isn't revived.
+  // A name always means the same process, which sheds no filter and isn't revived.
   claim every method {
     every name, member in old @members {
       @members.has(name)
         and @members[name].pid == member.pid
         and if (old self).process(name) is some(before) {
           @process(name) is some(now)
-            and before.filters.is_prefix_of(now.filters)
+            and upholds(@kernel.filters, now.filters, before.filters)
             and (before.state is :running or now.state == before.state)
         }
     }
