@@ -2,13 +2,21 @@
 //
 //   start PROCESS
 //   attach PROCESS POLICY
+//   replace PROCESS OLD NEW
 //   fork PROCESS CHILD
 //   call PROCESS NUMBER [ARG]...
 //   exit PROCESS
 import ./calls { Call }
 import ./words { Words }
 
-pub type Action = start | attach(policy: Str) | fork(child: Str) | call(Call) | exit
+pub type Action =
+  | start
+  | attach(policy: Str)
+  | replace(outgoing: Str, incoming: Str)
+  | fork(child: Str)
+  | call(Call)
+  | exit
+
 pub data Event { process: Str, action: Action }
 
 // Returns none for a line with no words.
@@ -22,12 +30,15 @@ pub fn parse_event(line: [u8]) -> Event? {
     Event { process: read_name(edit words), action: :start }
   } else if words.eat("attach") {
     Event { process: read_name(edit words), action: :attach(read_name(edit words)) }
+  } else if words.eat("replace") {
+    process = read_name(edit words)
+    Event { process, action: :replace(read_name(edit words), read_name(edit words)) }
   } else if words.eat("fork") {
     Event { process: read_name(edit words), action: :fork(read_name(edit words)) }
   } else if words.eat("exit") {
     Event { process: read_name(edit words), action: :exit }
   } else {
-    fail words.expected("start, attach, fork, call or exit")
+    fail words.expected("start, attach, replace, fork, call or exit")
   }
 
   words.finish()

@@ -7,6 +7,7 @@ import ./events { parse_event }
 import ./filter { Filter }
 import ./impact { Impact }
 import ./inputs { BadInput, each_line, read_named, read_policy, read_sample }
+import ./kernel { Objection }
 import ./report
 import ./sample { Seen }
 import ./simulation { Simulation }
@@ -81,18 +82,30 @@ fn run(options: Run, has_bitmap: Bool) {
   io.with_stdout(add => {
     each_line(options.trace.path(), (line, text) => {
       event = parse_event(text) else return
-      verdict = simulation.play(event, name => {
+      outcome = simulation.play(event, name => {
         (policy, sample) = read_named(options.policies.path(), name)
         Filter(policy, sample, has_bitmap)
       }) else return
 
-      if verdict is not :allow and event.action is :call(call) {
+      if outcome is :decided(verdict) and verdict is not :allow and event.action is :call(call) {
         add("line {line}: {event.process}: call {call.number}: {verdict}\n")
+      } else if outcome is :refused(objection) and event.action is :replace(outgoing, incoming) {
+        reason = describe_objection(objection, outgoing, incoming)
+        add("line {line}: {event.process}: replace refused: {reason}\n")
       }
     })
 
     add(simulation.summary())
   })
+}
+
+fn describe_objection(objection: Objection, outgoing: Str, incoming: Str) -> Text {
+  match objection {
+    :lacks_old => "it doesn't have {outgoing}"
+    :has_new => "it already has {incoming}"
+    :looser => "{incoming} is looser than {outgoing}"
+    :unsettled => "{incoming} may be looser than {outgoing}, but the search gave up"
+  }
 }
 
 // Returns whether the new policy passes.

@@ -6,9 +6,12 @@ import unicode
 import ./calls { Call, Verdict }
 import ./events { Action, Event }
 import ./filter { Filter }
-import ./kernel { FilterId, Kernel, Pid, Process, strictest_of, upholds }
+import ./kernel { FilterId, Kernel, Objection, Pid, Process, strictest_of, upholds }
 import ./tally { Tally }
 import ./words { LineError }
+
+// What came of an event: a call that was made has a verdict, and a replacement may be refused.
+pub type Outcome = decided(Verdict) | refused(Objection)
 
 type Member {
   pid: Pid?,  // none if its parent was killed before the fork
@@ -74,7 +77,7 @@ spec fn Simulation.is_mistake(self, event: Event) -> Bool {
 }
 
 // What an event that isn't a mistake does to the process that it names, and to any child.
-spec fn Simulation.has_played(self, event: Event, before: Simulation, result: Verdict?) -> Bool {
+spec fn Simulation.has_played(self, event: Event, before: Simulation, result: Outcome?) -> Bool {
   name = event.process
   if event.action is :start { return result is none and @running_with(name) == [] }
   filters = before.running_with(name) else {
@@ -88,13 +91,26 @@ spec fn Simulation.has_played(self, event: Event, before: Simulation, result: Ve
     :attach(policy) => result is none
       and @policies.get(policy) is some(id)
       and @running_with(name) == if filters.has(id) { filters } else { filters + [id] }
+    :replace(outgoing, incoming) => @policies.get(incoming) is some(id) and {
+      place = filters.find_where(each => each == @policies.get(outgoing))
+      match result {
+        none => place is some(at)
+          and not filters.has(id)
+          and @running_with(name) == filters[..at] + [id] + filters[at + 1..]
+        some(:refused(objection)) => @process(name) == before.process(name)
+          and (objection is :lacks_old) == (place is none)
+          and (objection is :has_new) == (place is not none and filters.has(id))
+        some(:decided(_)) => false
+      }
+    }
     :fork(child) =>
       result is none and @running_with(name) == filters and @running_with(child) == filters
     :exit =>
       result is none and @process(name)?.state == :exited and @process(name)?.filters == filters
-    :call(call) => result == strictest_of(filters.map(id => @kernel.filters[id].verdict_for(call)))
+    :call(call) => result is some(:decided(verdict))
+      and verdict == strictest_of(filters.map(id => @kernel.filters[id].verdict_for(call)))
       and @process(name)?.filters == filters
-      and @process(name)?.state == if result == :kill { :killed } else { :running }
+      and @process(name)?.state == if verdict is :kill { :killed } else { :running }
   }
 }
 
@@ -104,8 +120,8 @@ pub fn Simulation.new() -> Simulation {
   Simulation {}
 }
 
-// Returns the verdict if the event is a call that was made. `load` is asked once for each policy.
-pub fn Simulation.play<E>(edit self, event: Event, load: fn(Str) -> Filter fails E) -> Verdict? {
+// `load` is asked once for each policy.
+pub fn Simulation.play<E>(edit self, event: Event, load: fn(Str) -> Filter fails E) -> Outcome? {
   claim if succeeds {
     not (old self).is_mistake(event) and @has_played(event, old self, result)
   }
@@ -132,12 +148,21 @@ pub fn Simulation.play<E>(edit self, event: Event, load: fn(Str) -> Filter fails
   }
 
   match event.action {
-    :call(call) => return @call(event.process, call)
+    :call(call) => return :decided(try @call(event.process, call))
     :start => @add_member(event.process, @kernel.start())
     :attach(policy) => {
       pid = @running_pid(event.process)
-      filter = @policies.get_or_insert_by(policy, () => @kernel.load(load_filter(policy, load)))
+      filter = @filter_named(policy, load)
       if pid is some(running) { @kernel.attach(running, filter) }
+    }
+    :replace(outgoing, incoming) => {
+      pid = @running_pid(event.process)
+      filter = @filter_named(incoming, load)
+      running = try pid
+
+      // No process can have a policy that was never loaded.
+      replaced = @policies.get(outgoing) else return :refused(:lacks_old)
+      return :refused(try @kernel.replace(running, replaced, filter))
     }
     :fork(child) => {
       parent = @running_pid(event.process)
@@ -150,6 +175,10 @@ pub fn Simulation.play<E>(edit self, event: Event, load: fn(Str) -> Filter fails
   }
 
   none
+}
+
+fn Simulation.filter_named<E>(edit self, policy: Str, load: fn(Str) -> Filter fails E) -> FilterId {
+  @policies.get_or_insert_by(policy, () => @kernel.load(load_filter(policy, load)))
 }
 
 // A claim can't name a closure's calls, but it can name this function's.
