@@ -43,6 +43,19 @@ pub fn plain_verdict(policies: [Policy], call: Call) -> Verdict {
   if verdicts.has(:log) { :log } else { :allow }
 }
 
+// Whether some call of the small world gets a milder verdict from the second policy.
+pub fn plain_loosens(before: Policy, after: Policy) -> Bool {
+  small_world_calls().any(call => {
+    match (deciding_rule(before, call).verdict, deciding_rule(after, call).verdict) {
+      (:kill, now) => now is not :kill
+      (:trap, now) => now is not :kill | :trap
+      (:errno(_), now) => now is :allow | :log
+      (:log, now) => now is :allow
+      (:allow, _) => false
+    }
+  })
+}
+
 pub fn plain_change(before: Policy, after: Policy, call: Call) -> Change? {
   was = deciding_rule(before, call)
   now = deciding_rule(after, call)
@@ -171,6 +184,23 @@ pub fn random_edit(edit rng: random.Rng, policy: Policy) -> Policy {
   var rules = List<Rule>()
   for line, entries in lines { rules.append(entries.map(rule => Rule { ..rule, line })) }
   Policy(rules, default_verdict, lines.size)
+}
+
+// Each is made from the one before, and is usually as strict, which unrelated policies seldom are.
+pub fn random_revisions(edit rng: random.Rng, count: Size) -> List<Policy> {
+  var policy = random_policy(edit rng), revisions = List<Policy>()
+  for _ in 0..count {
+    revisions.push(policy)
+    for _ in 0..5 {
+      edited = random_edit(edit rng, policy)
+      if rng.chance(0.1) or not plain_loosens(policy, edited) {
+        policy = edited
+        break
+      }
+    }
+  }
+
+  revisions
 }
 
 // The rules whose line decides no call of the small world that's in their range.

@@ -1,6 +1,7 @@
 import random
 import ./calls { Verdict }
 import ./fixtures { parse_policy, plain_verdict, random_policy, small_world_calls }
+import ./fixtures { plain_loosens, random_revisions }
 import ./rules { Policy }
 
 fn Kernel.load_text(edit self, policy: Str) -> FilterId { @load(Filter(parse_policy(policy), [])) }
@@ -130,5 +131,35 @@ test "a family of processes agrees with a model that keeps lists of policies" (s
     }
 
     expect kernel.processes.count(process => process.state is :running) == living.size
+  }
+}
+
+test "replacements change only their own process, and never make a verdict milder" (seed: u64) {
+  var rng = random.new(seed), kernel = Kernel()
+  calls = small_world_calls()
+  policies = random_revisions(edit rng, 6)
+  filters = policies.map(policy => kernel.load(Filter(policy, [], has_bitmap: rng.chance(0.8))))
+  var family: List<(Pid, List<Int>)> = [(kernel.start(), rng.sample([0, 1, 2], rng.between(1, 2)))]
+  for which in family[0].1 { kernel.attach(family[0].0, filters[which]) }
+  original = family[0].1.map(which => policies[which])
+
+  for _ in 0..20 {
+    at = rng.below(family.size)
+    (pid, had) = copy family[at]
+    if rng.chance(0.5) { family.push((kernel.fork(pid), had)) }
+    place = rng.below(had.size)
+    now = rng.below(policies.size)
+    is_refused = had.has(now) or plain_loosens(policies[had[place]], policies[now])
+    expect (kernel.replace(pid, filters[had[place]], filters[now]) is not none) == is_refused
+    if not is_refused { family[at].1[place] = now }
+  }
+
+  for (pid, attached) in family {
+    has = attached.map(which => policies[which])
+    for call in calls {
+      verdict = kernel.decide(pid, call).verdict
+      expect verdict == plain_verdict(has, call)
+      expect verdict.strictness() >= plain_verdict(original, call).strictness()
+    }
   }
 }

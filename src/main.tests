@@ -6,6 +6,7 @@ import ./comparing { plain_comparison }
 import ./fixtures { calls_near_rules, deciding_rule, pigeonhole_policy, random_policy }
 import ./fixtures { random_wide_policy, small_world_args, small_world_calls }
 import ./fixtures { hidden_entries, random_crowded_policy, random_edit, with_more_entries }
+import ./fixtures { random_revisions }
 import ./listing { Listing }
 import ./rules { Policy, Rule }
 import ./traces { policy_names, random_trace }
@@ -796,11 +797,18 @@ fn without_last_word(line: Str) -> Text {
   words[..words.size - 1].join(" ")
 }
 
-test "run agrees with a model that keeps a list of policies for each name" (seed: u64)
-    with scenarios {
+test "run agrees with a model that keeps a list of policies for each name" (
+  seed: u64,
+  are_revisions: Bool,
+) with scenarios {
   with_tool(() => {
     var rng = random.new(seed)
-    policies = policy_names.map(_ => random_policy(edit rng))
+    policies = if are_revisions {
+      random_revisions(edit rng, policy_names.size)
+    } else {
+      policy_names.map(_ => random_policy(edit rng))
+    }
+
     for at, name in policy_names {
       write_file("{name}.policy", write_policy(edit rng, policies[at]).text())
       if rng.chance(0.5) {

@@ -2,7 +2,7 @@
 // no filters: each name just keeps a list of policies, which are read in order.
 import random
 import ./calls { Call }
-import ./fixtures { plain_verdict, small_world_calls }
+import ./fixtures { plain_loosens, plain_verdict, small_world_calls }
 import ./rules { Policy }
 import ./writing { add_line, call_words }
 
@@ -21,8 +21,9 @@ data Member {
 
 pub data Trace {
   lines: List<Text> = [],
-  reports: List<Text> = [],  // a line for each call that isn't simply allowed
-  mistake: Text? = none,     // what is wrong with the last line
+  // a line for each refused replacement, and each call that isn't simply allowed
+  reports: List<Text> = [],
+  mistake: Text? = none,  // what is wrong with the last line
   members: Map<Text, Member> = Map(),
 }
 
@@ -33,11 +34,21 @@ pub fn random_trace(edit rng: random.Rng, policies: [Policy]) -> Trace {
   for _ in 0..200 {
     name = process_names[rng.below(process_names.size)]
     var next = copy trace
-    match rng.below(24) {
+    match rng.below(28) {
       0 => next.start(edit rng, name)
       1..=5 => next.fork(edit rng, name, process_names[rng.below(process_names.size)])
       6..=9 => next.attach(edit rng, name, rng.below(policies.size))
       10 => next.exit(edit rng, name)
+      11..=14 => {
+        // Mostly it's a policy that the process has, and the revision after that one.
+        var was = rng.below(policies.size)
+        if trace.members.get(name) is some(member) and rng.chance(0.8) {
+          was = rng.choice(member.policies) else was
+        }
+
+        now = if rng.chance(0.6) { (was + 1) % policies.size } else { rng.below(policies.size) }
+        next.replace(edit rng, name, was, now, policies)
+      }
       else => next.call(edit rng, name, calls[rng.below(calls.size)], policies)
     }
 
@@ -64,6 +75,30 @@ fn Trace.attach(edit self, edit rng: random.Rng, name: Text, policy: Int) {
   var member = @find(name) else return
   if member.state == "running" { member.policies.push(policy) }
   @members[name] = member
+}
+
+fn Trace.replace(
+  edit self,
+  edit rng: random.Rng,
+  name: Text,
+  was: Int,
+  now: Int,
+  policies: [Policy],
+) {
+  add_line(edit rng, edit @lines, ["replace", name, policy_names[was], policy_names[now]])
+  member = @find(name) else return
+  if member.state != "running" { return }
+
+  refusal = "line {@lines.size}: {name}: replace refused:"
+  if not member.policies.has(was) {
+    @reports.push("{refusal} it doesn't have {policy_names[was]}")
+  } else if member.policies.has(now) {
+    @reports.push("{refusal} it already has {policy_names[now]}")
+  } else if plain_loosens(policies[was], policies[now]) {
+    @reports.push("{refusal} {policy_names[now]} is looser than {policy_names[was]}")
+  } else {
+    @members[name].policies = member.policies.map(at => if at == was { now } else { at })
+  }
 }
 
 fn Trace.exit(edit self, edit rng: random.Rng, name: Text) {
