@@ -29,6 +29,9 @@ pub type Process {
 pub type Kernel {
   pub readonly filters: List<Filter> = [],
   pub readonly processes: List<Process> = [],
+
+  // What `judge` said of an outgoing and an incoming filter. Many processes make the same revision.
+  judgments: Map<(FilterId, FilterId), Objection?> = Map(),
 }
   // A process's bitmap has only calls that all of its filters allow.
   claim every process in @processes {
@@ -154,7 +157,11 @@ pub fn Kernel.replace(edit self, pid: Pid, outgoing: FilterId, incoming: FilterI
   edit process = @processes[pid]
   at = process.filters.find(outgoing) else return :lacks_old
   if process.filters.has(incoming) { return :has_new }
-  if judge(@filters[outgoing], @filters[incoming]) is some(objection) { return objection }
+  objection = @judgments.get_or_insert_by(
+    (outgoing, incoming),
+    () => judge(@filters[outgoing], @filters[incoming]),
+  )
+  if objection is not none { return objection }
 
   process.filters[at] = incoming
   process.always_allowed.intersect(@filters[incoming].always_allowed)

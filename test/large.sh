@@ -69,3 +69,14 @@ awk 'BEGIN { print "start p0\nattach p0 ioctl"
 "$PROGRAM" run . family.trace > out
 grep -qx 'line 1200003: p100000: call 16: kill' out
 grep -q '^calls: 1000001, refused: 1,' out
+
+# 100,000 workers each take a revision that drops one of 5,000 values, and each is refused the way
+# back. The two policies mustn't be compared again for every worker.
+grep -v '== 7919$' ioctl.policy > revised.policy
+awk 'BEGIN { print "start p\nattach p ioctl"
+             for (n = 0; n < 100000; n++)
+               print "fork p w" n "\nreplace w" n, "ioctl revised\nreplace w" n, "revised ioctl"
+             print "call p 16 0 7919\ncall w99999 16 0 7919" }' > fleet.trace
+timeout 15 "$PROGRAM" run . fleet.trace > out
+[ "$(grep -c ': replace refused: ioctl is looser than revised$' out)" = 100000 ]
+[ "$(grep ': call ' out)" = 'line 300004: w99999: call 16: kill' ]
