@@ -18,6 +18,11 @@ pub type Filter {
       and if @always_allowed.has(call.number) { verdict is :allow }
   }
 
+  // The policy that it keeps is the one that it enforces.
+  claim every call: Call {
+    first_match(@policy.rules, call)?.verdict == @graph.verdict_for(call)
+  }
+
 pub spec fn Filter.verdict_for(self, call: Call) -> Verdict { @graph.verdict_for(call) else :kill }
 
 pub fn Filter.new(take policy: Policy, sample: [Seen], has_bitmap: Bool = true) -> Filter {

@@ -42,6 +42,12 @@ pub type Kernel {
     }
   }
 
+  claim every (outgoing, incoming), objection in @judgments {
+    Int(outgoing) < @filters.size
+      and Int(incoming) < @filters.size
+      and is_fair(objection, @filters[outgoing], @filters[incoming])
+  }
+
   // No filter is ever changed, or shed by a process, and a process that has ended stays ended.
   claim every method {
     (old @filters).size <= @filters.size
@@ -55,6 +61,16 @@ pub type Kernel {
 
 pub spec fn is_as_strict(now: Filter, was: Filter) -> Bool {
   every call: Call { not is_milder(now.verdict_for(call), was.verdict_for(call)) }
+}
+
+// Whether this is true of the two filters. A search that gave up says nothing about them.
+spec fn is_fair(objection: Objection?, outgoing: Filter, incoming: Filter) -> Bool {
+  match objection {
+    none => is_as_strict(incoming, outgoing)
+    some(:looser) => not is_as_strict(incoming, outgoing)
+    some(:unsettled) => true
+    else => false
+  }
 }
 
 // Whether each filter that a process had is still in its place, or else one that's as strict is.
@@ -153,6 +169,27 @@ pub fn Kernel.attach(edit self, pid: Pid, filter: FilterId) {
 // Puts `incoming` in the place of `outgoing`, or else says why not.
 pub fn Kernel.replace(edit self, pid: Pid, outgoing: FilterId, incoming: FilterId) -> Objection? {
   require @is_running(pid)
+  spec before = (old self).processes[pid].filters
+  claim if before.find(outgoing) is some(at) {
+    if before.has(incoming) {
+      result == :has_new
+    } else {
+      is_fair(result, @filters[outgoing], @filters[incoming])
+        and if result is none {
+          @processes[pid].filters == before[..at] + [incoming] + before[at + 1..]
+        }
+    }
+  } else {
+    result == :lacks_old
+  }
+
+  claim @changed_only(pid, old self) and @is_running(pid)
+  claim if result is not none { @processes == old @processes }
+
+  // However it's judged, a replacement never gets a call a milder verdict than it had.
+  claim every call: Call {
+    not is_milder(strictest_of(@verdicts(pid, call)), strictest_of((old self).verdicts(pid, call)))
+  }
 
   edit process = @processes[pid]
   at = process.filters.find(outgoing) else return :lacks_old
@@ -170,6 +207,8 @@ pub fn Kernel.replace(edit self, pid: Pid, outgoing: FilterId, incoming: FilterI
 
 // To swap a filter for a looser one would be to shed it, so one that may be looser won't do either.
 fn judge(outgoing: Filter, incoming: Filter) -> Objection? {
+  claim is_fair(result, outgoing, incoming)
+
   comparison = Comparison(outgoing.policy, incoming.policy)
   if comparison.passes() { return none }
   if comparison.finds_looser() { :looser } else { :unsettled }

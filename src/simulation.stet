@@ -6,7 +6,7 @@ import unicode
 import ./calls { Call, Verdict }
 import ./events { Action, Event }
 import ./filter { Filter }
-import ./kernel { FilterId, Kernel, Objection, Pid, Process, strictest_of, upholds }
+import ./kernel { FilterId, Kernel, Objection, Pid, Process, is_as_strict, strictest_of, upholds }
 import ./tally { Tally }
 import ./words { LineError }
 
@@ -100,6 +100,9 @@ spec fn Simulation.has_played(self, event: Event, before: Simulation, result: Ou
         some(:refused(objection)) => @process(name) == before.process(name)
           and (objection is :lacks_old) == (place is none)
           and (objection is :has_new) == (place is not none and filters.has(id))
+          and if objection is :looser and place is some(at) {
+            not is_as_strict(@kernel.filters[id], @kernel.filters[filters[at]])
+          }
         some(:decided(_)) => false
       }
     }
@@ -128,7 +131,7 @@ pub fn Simulation.play<E>(edit self, event: Event, load: fn(Str) -> Filter fails
 
   claim if fails { (old self).is_mistake(event) or load_filter failed }
   claim every name, _ in old @members {
-    name == event.process or @process(name) == (old self).process(name)
+    (succeeds and name == event.process) or @process(name) == (old self).process(name)
   }
 
   // Only `start` and `fork` use up a name, and only its own `exit` ends its events.
