@@ -80,12 +80,33 @@ A **trace** has one of these on each line:
 |-|-|
 | `start PROCESS` | A new process starts, with no filters |
 | `attach PROCESS NAME` | It adds the folder's NAME.policy, shaped by NAME.sample if there is one |
+| `replace PROCESS OLD NEW` | NEW, read as for `attach`, takes OLD's place among its filters, unless that's refused |
 | `fork PROCESS CHILD` | The child inherits the filters that its parent has now |
 | `call PROCESS NUMBER [ARG]...` | Its filters decide the call, and the strictest verdict wins |
 | `exit PROCESS` | It ends |
 
 `build` and `run` exit with 0 even if they report refusals or unreachable rules. Every command exits
 with 2 for a file that can't be read or has a mistake, or for output that can't be written.
+
+### Replacing a policy
+
+After `replace`, calls spend no comparisons on OLD, which may be a filter that the process inherited.
+Children forked later inherit NEW, and every other process stays as it is.
+
+**A replacement can't loosen a policy,** or a process could shed a filter by swapping it for one that
+allows everything. It's accepted only if `compare` would exit with 0 for OLD and NEW, whatever other
+filters the process has. So it may tighten verdicts or change an errno, but it can't undo a tightening,
+and a revision that permits more needs a newly started process.
+
+A refused replacement changes nothing, and prints a line such as `line 7: web: replace refused: it
+doesn't have v1`. For `replace web v1 v2`, the reason is the first of these that applies:
+
+| Reason | Meaning |
+|-|-|
+| `it doesn't have v1` | The process lacks OLD, which then needs no file |
+| `it already has v2` | It has NEW, even if that's OLD |
+| `v2 is looser than v1` | Some call would get a milder verdict from NEW. `compare` shows which |
+| `v2 may be looser than v1, but the search gave up` | `compare` would report unsettled numbers |
 
 ## Comparing two policies
 
@@ -137,19 +158,24 @@ release. Otherwise it exits with 0, even if a stricter policy would break the sa
 **The kernel:**
 - A call gets `kill` if any of the process's filters says so, or else `trap`, or else the oldest
   filter's errno among those that give one, or else `log`, or else `allow`. The process dies exactly
-  when that's `kill` (`Kernel.call`). So a newer filter never loosens a verdict, or swaps one errno
+  when that's `kill` (`Kernel.call`). So attaching a filter never loosens a verdict, or swaps one errno
   for another (`newer_filters_never_loosen`).
 - `start` makes a new process with no filters, and `fork` a new one with its parent's. `attach` adds
-  just the filter that it's given. No operation touches any other process, changes a filter, takes one
-  from a process or revives a process that has ended (the claims on `Kernel` and its methods).
+  just the filter that it's given. No operation touches any other process, changes a filter or revives a
+  process that has ended. None takes a filter from a process, except to put in its place one that gives
+  no call a milder verdict (the claims on `Kernel` and its methods).
+- `replace` puts NEW exactly where OLD was, or else is refused and changes no process. Either way, no
+  call's verdict gets milder for that process. It's refused for lacking OLD, or else for having NEW,
+  exactly when that's so, and as looser only if some call is (`Kernel.replace`). That it doesn't give
+  up needlessly is only tested.
 
 **Playing a trace**, once a line has been read as an event:
-- A name always means the same process, which no other name shares, and which keeps its filters. A
+- A name always means the same process, which no other name shares, and which sheds no filter. A
   policy's name always means the filter that was loaded for that name (the claims on `Simulation`).
 - An event does to the process that it names what the table above says, and nothing to the others. A
   forked name gets its parent's filters, and a call gets the verdict that wins among its name's
   filters. A killed process makes no calls, and its later children never run (`Simulation.play`).
-- An event is refused only if its process is unknown or has had its `exit`, its new name is taken, or
+- An event is a mistake only if its process is unknown or has had its `exit`, its new name is taken, or
   its policy fails to load (`Simulation.play`).
 
 **Comparing two policies**, for every call:
@@ -184,6 +210,9 @@ checked as each node is added.
 - That `compare` settles what it should, since the proofs would allow it to give up on every number.
   Drawn policies and the large ones in test/large_compare.sh have to be settled, and so does a number
   with the same rules on both sides when no effort at all is allowed.
+- That a replacement which loosens nothing is accepted, since the proofs would allow the search to give
+  up on them all. For drawn revisions, the kernel's answers and `run`'s output are compared with trying
+  all calls.
 - That frequent calls come first and the graph is small. The layout is a heuristic, and not optimal.
   On drawn policies, a sample's calls take no more comparisons than they would with no sample, though
   a contrived policy can break that.
@@ -229,6 +258,9 @@ Comparing takes:
 For each piece, `compare` searches every pair of rules that could decide the same call, after dividing
 any long list of one argument's values. Rules that keep their order need no search, so it's slowest
 when many overlapping rules are reordered or replaced.
+
+`replace` makes the same comparison, once for each OLD and NEW, however many processes ask. For that,
+`run` keeps each policy's rules in memory beside its graph.
 
 ## The code
 
