@@ -165,16 +165,19 @@ release. Otherwise it exits with 0, even if a stricter policy would break the sa
   process that has ended. None takes a filter from a process, except to put in its place one that gives
   no call a milder verdict (the claims on `Kernel` and its methods).
 - `replace` puts NEW exactly where OLD was, or else is refused and changes no process. Either way, no
-  call's verdict gets milder for that process. It's refused for lacking OLD, or else for having NEW,
-  exactly when that's so, and as looser only if some call is (`Kernel.replace`). That it doesn't give
-  up needlessly is only tested.
+  call's verdict gets milder for that process. An errno may change, even one that came from another of
+  its filters (`Kernel.replace`).
+- A replacement is always refused if the process lacks OLD, or else if it has NEW, and those reasons
+  are given only then. It's refused as looser only if NEW gives some call a milder verdict
+  (`Kernel.replace`).
 
 **Playing a trace**, once a line has been read as an event:
-- A name always means the same process, which no other name shares, and which sheds no filter. A
-  policy's name always means the filter that was loaded for that name (the claims on `Simulation`).
-- An event does to the process that it names what the table above says, and nothing to the others. A
-  forked name gets its parent's filters, and a call gets the verdict that wins among its name's
-  filters. A killed process makes no calls, and its later children never run (`Simulation.play`).
+- A name always means the same process, which no other name shares. That process loses a filter only
+  to one that's at least as strict. A policy's name always means the filter that was first loaded for
+  it, even if its file changes during the run (the claims on `Simulation`).
+- An event does what the table of events says to the process that it names, and nothing to the others.
+  A child gets its parent's filters, and a call gets the verdict that wins among its process's filters.
+  A killed process makes no calls, and its later children never run (`Simulation.play`).
 - An event is a mistake only if its process is unknown or has had its `exit`, its new name is taken, or
   its policy fails to load (`Simulation.play`).
 
@@ -185,11 +188,17 @@ release. Otherwise it exits with 0, even if a stricter policy would break the sa
   number is unsettled. A number is listed only under changes that some call with it has
   (`Comparison.new`). A change is looser or stricter exactly when NEW's verdict is milder or stricter
   (`Change.kind`).
-- Each example gets its change's two verdicts, from its two lines (`Comparison.new`). That rests on a
-  check: the search's answer is tried against the rules on every call, and a wrong one would panic.
+- Each example gets its change's two verdicts, from its two lines (`Comparison.new`).
 
-The proofs don't rule out a panic, and say nothing of time or memory. That the graph has no cycle is
-checked as each node is added.
+**Where the proofs stop:**
+- Any search may give up. So it isn't proved that `build` finds what's unreachable, that `compare`
+  settles a number, or that `replace` accepts a policy that loosens nothing. On a contrived policy,
+  `replace` refuses even a NEW that kills every call.
+- Three of the rules above rest on a check as the program runs: that an example is real, that a listed
+  number really has its change, and that a policy refused as looser really is. Each example that the
+  search finds is tried against the rules, and a wrong one would panic. That the graph has no cycle is
+  checked too, as each node is added.
+- The proofs don't rule out a panic, and say nothing of time or memory.
 
 ## What's only tested
 - Splitting files into lines and numbering them, finding NAME.policy and NAME.sample, reading samples
@@ -207,12 +216,11 @@ checked as each node is added.
   that call.
 - What `compare` prints and exits with, that each example is the least, and the sample's counts. For
   drawn policies and edits over a few bits, the whole output is compared with trying all calls.
-- That `compare` settles what it should, since the proofs would allow it to give up on every number.
-  Drawn policies and the large ones in test/large_compare.sh have to be settled, and so does a number
-  with the same rules on both sides when no effort at all is allowed.
-- That a replacement which loosens nothing is accepted, since the proofs would allow the search to give
-  up on them all. For drawn revisions, the kernel's answers and `run`'s output are compared with trying
-  all calls.
+- That `compare` settles ordinary policies. Drawn policies and most of the large ones in
+  test/large_compare.sh have to be settled, and so does a number with the same rules on both sides when
+  no effort at all is allowed.
+- That an ordinary replacement which loosens nothing is accepted. For drawn revisions, the kernel's
+  answers and `run`'s output are compared with trying all calls.
 - That frequent calls come first and the graph is small. The layout is a heuristic, and not optimal.
   On drawn policies, a sample's calls take no more comparisons than they would with no sample, though
   a contrived policy can break that.
