@@ -53,3 +53,42 @@ This revision moves a list of `kill` rules above a list of `allow` rules:
   folder, pipes as files, output appended to the trace, and a full or closed output.
 - About 140 edits of large policies: lists of values, prefixes, `any` rules and flags. Also a chain of
   500,000 forks, 2,000 revisions in a row, 2,000 filters on a process and a line of 100,000 conditions.
+
+## 2027-01-07, a second review, at 6a71968
+I found no new bug. The code hasn't changed since the review above, so its bug and questions stand.
+
+### For the owner to decide
+1. **A policy that's cut short is enforced without warning, if its `default` survives.** The default may
+   come first, and a last line needs no line break. The first 20 bytes of
+   `default allow\nkill 59 322\nkill 101\n` end in `kill 5`, and `run` then allows call 59 and exits
+   with 0. With the default last, a cut in any earlier line is refused. README.md doesn't advise that.
+2. **A refused replacement fixes what NEW means for the rest of the run.** With a trace from a pipe,
+   `replace w v1 v2` was refused as looser. I changed v2.policy from `default allow` to `default kill`,
+   and after `attach w v2`, call 59 was only logged, by v1. Without the refused line it's killed.
+   README.md says that a name keeps the filter first loaded for it, but this is an exception to "a
+   refused replacement changes nothing". It's the same choice as question 4 above.
+3. **An `errno` line that leaves out its code is read as another rule.** `errno 59 322`, meant to refuse
+   both calls, gives errno 59 to call 322 and leaves 59 to the default. The format can't tell them apart.
+4. **`run`'s memory grows with every process, even those that have exited.** Three million children that
+   each make one call and exit took 4 s and 2 GB. README.md gives no figure for this.
+5. **Some links that end inside the folder are refused,** with exit code 2. One is
+   `L/web.policy -> ../L/v1.policy`. Another is an absolute link by way of a second name for the folder.
+   The first message then tells the operator to edit package.stet, which a user of the command can't do.
+
+### What I tried
+- 3,875 drawn pairs of policies, of 20 to about 200 lines on at most 40 calls, with samples of up to 3,000
+  lines. These sizes are meant to reach the shortcuts for overlapping ranges, long lists and big samples.
+  An independent model made of truth tables agreed on all of `compare`'s output and its exit code, the
+  unreachable lines and entries, the bitmap's size, verdicts by the listing, and whether `replace` finds
+  NEW looser. No listing had a node that nothing leads to.
+- Whether an ordinary policy can make a search give up. None did, among 49,000 drawn policies and edits
+  that mix lists of values, `!=` lists, flags and size limits on one call. Nor did about 50 written by
+  hand, such as tables over several arguments, ranges spelled as prefixes, and allow lists reworded as
+  deny lists.
+- A tangle that's too hard to search, above the example's rules. The example's changes were still found,
+  the sample's total was exact, and reversing each tangled line's conditions left it settled.
+- 3,000 drawn policies with skewed samples, following both listings. None was slower for its own sample,
+  and the printed comparisons per call were right.
+- Folders with odd names, including bytes that aren't UTF-8, and policies named `.`, `..` and `-`. Chains
+  of links, `..` after a link, and links that try to leave the folder. Empty files, folders as files,
+  UTF-16, the program's output as its input, a live trace, and signals in the middle of a command.
