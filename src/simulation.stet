@@ -144,6 +144,12 @@ pub fn Simulation.play<E>(edit self, event: Event, load: fn(Str) -> Filter fails
     }
   }
 
+  // A policy's name gets its meaning only when a process gets that policy.
+  claim every policy, id in @policies {
+    (old @policies).has(policy)
+      or (succeeds and @running_with(event.process) is some(filters) and filters.has(id))
+  }
+
   // A new policy's name is given the filter that was loaded for that name.
   claim every policy, id in @policies {
     (old @policies).has(policy)

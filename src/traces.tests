@@ -25,13 +25,24 @@ pub data Trace {
   reports: List<Text> = [],
   mistake: Text? = none,  // what is wrong with the last line
   members: Map<Text, Member> = Map(),
+  had: Set<Int> = Set(),  // the policies that some process has had
+  edits: List<Edit> = [],
 }
 
-// `policies` has one for each of policy_names. Now and then a trace ends with a mistake.
-pub fn random_trace(edit rng: random.Rng, policies: [Policy]) -> Trace {
-  var trace = Trace {}
+// Once this many lines have been played, the name's file gets one of the original policies.
+pub data Edit { after_line: Int, name: Text, policy: Int }
+
+// `originals` has a policy for each of policy_names. Now and then a trace ends with a mistake.
+pub fn random_trace(edit rng: random.Rng, originals: [Policy], has_edits: Bool = false) -> Trace {
+  var trace = Trace {}, policies = copy originals
   calls = small_world_calls()
   for _ in 0..200 {
+    if has_edits and rng.chance(0.3) {
+      (file, policy) = (rng.below(policies.size), rng.below(policies.size))
+      trace.edits.push(Edit { after_line: trace.lines.size, name: policy_names[file], policy })
+      if not trace.had.has(file) { policies[file] = originals[policy] }
+    }
+
     name = process_names[rng.below(process_names.size)]
     var next = copy trace
     match rng.below(28) {
@@ -73,7 +84,9 @@ fn Trace.fork(edit self, edit rng: random.Rng, name: Text, child: Text) {
 fn Trace.attach(edit self, edit rng: random.Rng, name: Text, policy: Int) {
   add_line(edit rng, edit @lines, ["attach", name, policy_names[policy]])
   var member = @find(name) else return
-  if member.state == "running" { member.policies.push(policy) }
+  if member.state != "running" { return }
+  member.policies.push(policy)
+  @had.add(policy)
   @members[name] = member
 }
 
@@ -98,6 +111,7 @@ fn Trace.replace(
     @reports.push("{refusal} {policy_names[now]} is looser than {policy_names[was]}")
   } else {
     @members[name].policies = member.policies.map(at => if at == was { now } else { at })
+    @had.add(now)
   }
 }
 

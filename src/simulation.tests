@@ -1,0 +1,52 @@
+// These tests play events one at a time, so that files can change between them.
+import random
+import system { FakeDisk }
+import ./events { parse_event }
+import ./fixtures { random_revisions }
+import ./inputs { read_named }
+import ./traces { policy_names, random_trace }
+import ./writing { write_policy }
+
+with Fs, Disk, FileInfo, FileControl = FakeDisk.new()
+
+fn write_file(name: Str, text: Str) { Fs.files["p/{name}"] = copy text.bytes }
+
+// Returns what run would report, after the line's number.
+fn Simulation.play_line(edit self, line: Str) -> Text? {
+  event = try parse_event(line)
+  outcome = try @play(event, name => {
+    (policy, sample) = read_named("p", name)
+    Filter(policy, sample)
+  })
+
+  match (outcome, event.action) {
+    (:decided(:allow), _) => none
+    (:decided(verdict), :call(call)) => "{event.process}: call {call.number}: {verdict}"
+    (:refused(objection), :replace(was, now)) => "{event.process}: replace refused: "
+      + match objection {
+        :lacks_old => "it doesn't have {was}"
+        :has_new => "it already has {now}"
+        :looser => "{now} is looser than {was}"
+        :unsettled => panic("the search gave up")
+      }
+    else => panic("the outcome doesn't suit the event")
+  }
+}
+
+test "each event uses a policy's file as it is then, until a process has had it" (seed: u64) {
+  var rng = random.new(seed), simulation = Simulation(), reports = List<Text>()
+  policies = random_revisions(edit rng, policy_names.size)
+  texts = policies.map(policy => write_policy(edit rng, policy).text())
+  for at, name in policy_names { write_file("{name}.policy", texts[at]) }
+
+  trace = random_trace(edit rng, policies, has_edits: true)
+  for at, line in trace.lines[..trace.lines.size - if trace.mistake is none { 0 } else { 1 }] {
+    for each in trace.edits {
+      if each.after_line == at { write_file("{each.name}.policy", texts[each.policy]) }
+    }
+
+    if simulation.play_line(line) is some(report) { reports.push("line {at + 1}: {report}") }
+  }
+
+  expect reports == trace.reports
+}
