@@ -28,7 +28,7 @@
     unsettled.
 12. Every example really gets the two verdicts shown, from the two lines shown.
 13. A replacement affects no process but the one that it names, and the children that it forks later.
-14. A refused replacement changes nothing.
+14. A refused replacement changes nothing that happens later.
 
 ## Other rules
 - Each number or range on a rule's line is an *entry*. It's *hidden* if its line decides no call whose
@@ -76,7 +76,9 @@
   is found to be looser, or the search gave up. Each pair of policies gets the whole of `compare`'s
   budget, so the last two don't depend on the rest of the trace.
 - A refused replacement counts nowhere in the table or the totals, and doesn't affect the exit code.
-- `replace` reads NEW and its sample even if it's skipped or refused, and never reads OLD's file.
+- Until some process has had a policy, each `attach` or `replace` that names it reads its file and its
+  sample, even if the event is skipped or refused, and a missing policy or a mistake in either stops the
+  run. After that they're never read again. `replace` never reads OLD's file.
 - `run` prints refusals as it goes, so those before a mistake in the trace still appear.
 
 ### Decided by the owner

@@ -85,6 +85,11 @@ A **trace** has one of these on each line:
 | `call PROCESS NUMBER [ARG]...` | Its filters decide the call, and the strictest verdict wins |
 | `exit PROCESS` | It ends |
 
+**Give each revision a new name.** Once any process has had a policy, its name keeps that meaning for the
+rest of the run, whatever becomes of its files. Until then, each event uses the policy and its sample as
+they are at that moment. So with a trace from a pipe, you can correct a policy that was refused, and try
+it again.
+
 `build` and `run` exit with 0 even if they report refusals or unreachable rules. Every command exits
 with 2 for a file that can't be read or has a mistake, or for output that can't be written.
 
@@ -173,8 +178,10 @@ release. Otherwise it exits with 0, even if a stricter policy would break the sa
 
 **Playing a trace**, once a line has been read as an event:
 - A name always means the same process, which no other name shares. That process loses a filter only
-  to one that's at least as strict. A policy's name always means the filter that was first loaded for
-  it, even if its file changes during the run (the claims on `Simulation`).
+  to one that's at least as strict (the claims on `Simulation`).
+- A policy's name is fixed exactly when a process gets that policy, and so never by an event that's
+  refused or skipped. From then on it always means the same filter. Until then, each event uses the
+  filter made from the bytes that it has just read (`Simulation.play`, and the claims on `Simulation`).
 - An event does what the table of events says to the process that it names, and nothing to the others.
   A child gets its parent's filters, and a call gets the verdict that wins among its process's filters.
   A killed process makes no calls, and its later children never run (`Simulation.play`).
@@ -268,7 +275,9 @@ any long list of one argument's values. Rules that keep their order need no sear
 when many overlapping rules are reordered or replaced.
 
 `replace` makes the same comparison, once for each OLD and NEW, however many processes ask. For that,
-`run` keeps each policy's rules in memory beside its graph.
+`run` keeps each policy's rules in memory beside its graph. A policy that no process has had is read for
+every event that names it, but it's built and compared again only if its bytes or its sample's have
+changed. Each version that was built stays in memory.
 
 ## The code
 

@@ -78,14 +78,12 @@ fn build(options: Build, has_bitmap: Bool) {
 }
 
 fn run(options: Run, has_bitmap: Bool) {
-  var simulation = Simulation()
+  var simulation = Simulation(has_bitmap)
   io.with_stdout(add => {
     each_line(options.trace.path(), (line, text) => {
       event = parse_event(text) else return
-      outcome = simulation.play(event, name => {
-        (policy, sample) = read_named(options.policies.path(), name)
-        Filter(policy, sample, has_bitmap)
-      }) else return
+      outcome =
+        simulation.play(event, name => read_named(options.policies.path(), name)) else return
 
       if outcome is :decided(verdict) and verdict is not :allow and event.action is :call(call) {
         add("line {line}: {event.process}: call {call.number}: {verdict}\n")

@@ -286,6 +286,11 @@ test "a byte-order mark, a page break and spare CRs at a line's end do no harm" 
   with_tool(() => {
     write_file("p", "\u{feff}allow 1\r\r\n\u{c}\n\u{c}allow 1 # à la ‘carte’\r\ndefault kill\r")
     expect run_command("build p").stdout.ends_with("bitmap: 1 call\nline 3 is unreachable\n")
+
+    write_file("p.policy", "\u{feff}log 1\r\r\n\u{c}\n\u{c}log 2 # à la ‘carte’\r\ndefault kill\r")
+    write_file("p.sample", "\u{feff}1\r\r\n\u{c}2\r")
+    expect run_trace("start a\nattach a p\ncall a 1\ncall a 2").stdout.lines()[..2]
+      == ["line 3: a: call 1: log", "line 4: a: call 2: log"]
   })
 }
 

@@ -5,7 +5,7 @@
 import unicode
 import ./calls { Call, Verdict }
 import ./events { Action, Event }
-import ./filter { Filter }
+import ./inputs { Source }
 import ./kernel { FilterId, Kernel, Objection, Pid, Process, is_as_strict, strictest_of, upholds }
 import ./tally { Tally }
 import ./words { LineError }
@@ -21,9 +21,14 @@ type Member {
 }
 
 pub type Simulation {
+  has_bitmap: Bool,
   kernel: Kernel = Kernel(),
   members: Map<Text, Member> = Map(),
   policies: Map<Text, FilterId> = Map(),
+
+  // The files, as last read, of the policies that no process has had yet. With these, an unchanged
+  // revision is built and compared only once, however often it's refused.
+  drafts: Map<Text, Source> = Map(),
 }
   // Each name has a process of its own, and each policy a filter of its own.
   claim every name, member in @members {
@@ -38,6 +43,8 @@ pub type Simulation {
       and every other, each in @policies { other == name or each != id }
   }
 
+  claim every name, source in @drafts { @is_made_from(name, source) }
+
   // A name always means the same process, which sheds no filter and isn't revived.
   claim every method {
     every name, member in old @members {
@@ -51,9 +58,11 @@ pub type Simulation {
     }
   }
 
-  // A policy's name always means the same filter, and no filter is ever changed.
+  // Once a policy's name is fixed it always means the same filter, and no filter is ever changed.
   claim every method {
-    (every name, id in old @policies { @policies.get(name) == id })
+    (every name, id in old @policies {
+      if (old self).is_fixed(name) { @is_fixed(name) and @policies[name] == id }
+    })
       and (old self).kernel.filters.size <= @kernel.filters.size
       and every at, filter in (old self).kernel.filters { identical(@kernel.filters[at], filter) }
   }
@@ -67,6 +76,18 @@ spec fn Simulation.process(self, name: Str) -> Process? {
 spec fn Simulation.running_with(self, name: Str) -> [FilterId]? {
   process = try @process(name)
   if process.state is :running { process.filters } else { none }
+}
+
+// Whether a policy's name keeps its meaning, whatever becomes of its files.
+spec fn Simulation.is_fixed(self, policy: Str) -> Bool {
+  @policies.has(policy) and not @drafts.has(policy)
+}
+
+spec fn Simulation.is_made_from(self, policy: Str, source: Source) -> Bool {
+  @policies.get(policy) is some(id)
+    and Int(id) < @kernel.filters.size
+    and source.to_filter(@has_bitmap) returns filter
+    and identical(@kernel.filters[id], filter)
 }
 
 spec fn Simulation.is_mistake(self, event: Event) -> Bool {
@@ -117,19 +138,22 @@ spec fn Simulation.has_played(self, event: Event, before: Simulation, result: Ou
   }
 }
 
-pub fn Simulation.new() -> Simulation {
+pub fn Simulation.new(has_bitmap: Bool) -> Simulation {
   claim result.members.is_empty() and result.policies.is_empty()
 
-  Simulation {}
+  Simulation { has_bitmap }
 }
 
-// `load` is asked once for each policy.
-pub fn Simulation.play<E>(edit self, event: Event, load: fn(Str) -> Filter fails E) -> Outcome? {
+// `load` is asked for a policy's files at each event that needs them, until a process has had it.
+pub fn Simulation.play<E>(edit self, event: Event, load: fn(Str) -> Source fails E) -> Outcome? {
   claim if succeeds {
     not (old self).is_mistake(event) and @has_played(event, old self, result)
   }
 
-  claim if fails { (old self).is_mistake(event) or load_filter failed }
+  claim if fails {
+    (old self).is_mistake(event) or load_source failed or Source.to_filter failed
+  }
+
   claim every name, _ in old @members {
     (succeeds and name == event.process) or @process(name) == (old self).process(name)
   }
@@ -144,16 +168,21 @@ pub fn Simulation.play<E>(edit self, event: Event, load: fn(Str) -> Filter fails
     }
   }
 
-  // A policy's name gets its meaning only when a process gets that policy.
-  claim every policy, id in @policies {
-    (old @policies).has(policy)
-      or (succeeds and @running_with(event.process) is some(filters) and filters.has(id))
+  // A policy's name is fixed exactly when a process gets that policy.
+  claim every policy, _ in @policies {
+    @is_fixed(policy)
+      == ((old self).is_fixed(policy)
+        or (succeeds
+          and result is none
+          and (old self).running_with(event.process) is not none
+          and event.action is :attach(named) | :replace(_, named)
+          and named == policy))
   }
 
-  // A new policy's name is given the filter that was loaded for that name.
-  claim every policy, id in @policies {
-    (old @policies).has(policy)
-      or (last load_filter(policy) returned filter and identical(@kernel.filters[id], filter))
+  // Until then, each event uses the files that it has just read, whatever was read before.
+  claim if succeeds and event.action is :attach(policy) | :replace(_, policy) {
+    (old self).is_fixed(policy)
+      or (last load_source(policy) returned source and @is_made_from(policy, source))
   }
 
   match event.action {
@@ -162,7 +191,8 @@ pub fn Simulation.play<E>(edit self, event: Event, load: fn(Str) -> Filter fails
     :attach(policy) => {
       pid = @running_pid(event.process)
       filter = @filter_named(policy, load)
-      if pid is some(running) { @kernel.attach(running, filter) }
+      @kernel.attach(try pid, filter)
+      _ = @drafts.swap_remove(policy)
     }
     :replace(outgoing, incoming) => {
       pid = @running_pid(event.process)
@@ -171,7 +201,11 @@ pub fn Simulation.play<E>(edit self, event: Event, load: fn(Str) -> Filter fails
 
       // No process can have a policy that was never loaded.
       replaced = @policies.get(outgoing) else return :refused(:lacks_old)
-      return :refused(try @kernel.replace(running, replaced, filter))
+      if @kernel.replace(running, replaced, filter) is some(objection) {
+        return :refused(objection)
+      }
+
+      _ = @drafts.swap_remove(incoming)
     }
     :fork(child) => {
       parent = @running_pid(event.process)
@@ -186,12 +220,26 @@ pub fn Simulation.play<E>(edit self, event: Event, load: fn(Str) -> Filter fails
   none
 }
 
-fn Simulation.filter_named<E>(edit self, policy: Str, load: fn(Str) -> Filter fails E) -> FilterId {
-  @policies.get_or_insert_by(policy, () => @kernel.load(load_filter(policy, load)))
+fn Simulation.filter_named<E>(edit self, policy: Str, load: fn(Str) -> Source fails E) -> FilterId {
+  claim identical(@members, old @members) and @kernel.processes == (old self).kernel.processes
+  claim every other: Text { @is_fixed(other) == (old self).is_fixed(other) }
+  claim if succeeds { @policies.get(policy) == result }
+  claim if succeeds and not @is_fixed(policy) {
+    last load_source(policy) returned source and @drafts.get(policy) == source
+  }
+
+  if @policies.get(policy) is some(fixed) and not @drafts.has(policy) { return fixed }
+
+  source = load_source(policy, load)
+  if @drafts.get(policy) is some(draft) and draft == source { return @policies[policy] }
+  filter = @kernel.load(source.to_filter(@has_bitmap))
+  @policies[policy] = filter
+  @drafts[policy] = source
+  filter
 }
 
 // A claim can't name a closure's calls, but it can name this function's.
-fn load_filter<E>(policy: Str, load: fn(Str) -> Filter fails E) -> Filter { load(policy) }
+fn load_source<E>(policy: Str, load: fn(Str) -> Source fails E) -> Source { load(policy) }
 
 fn Simulation.call(edit self, name: Str, call: Call) -> Verdict? {
   edit member = find_member(edit @members, name)

@@ -1,9 +1,10 @@
 // These tests play events one at a time, so that files can change between them.
+import io
 import random
 import system { FakeDisk }
 import ./events { parse_event }
 import ./fixtures { random_revisions }
-import ./inputs { read_named }
+import ./inputs { BadInput, read_named }
 import ./traces { policy_names, random_trace }
 import ./writing { write_policy }
 
@@ -14,10 +15,7 @@ fn write_file(name: Str, text: Str) { Fs.files["p/{name}"] = copy text.bytes }
 // Returns what run would report, after the line's number.
 fn Simulation.play_line(edit self, line: Str) -> Text? {
   event = try parse_event(line)
-  outcome = try @play(event, name => {
-    (policy, sample) = read_named("p", name)
-    Filter(policy, sample)
-  })
+  outcome = try @play(event, name => read_named("p", name))
 
   match (outcome, event.action) {
     (:decided(:allow), _) => none
@@ -34,7 +32,7 @@ fn Simulation.play_line(edit self, line: Str) -> Text? {
 }
 
 test "each event uses a policy's file as it is then, until a process has had it" (seed: u64) {
-  var rng = random.new(seed), simulation = Simulation(), reports = List<Text>()
+  var rng = random.new(seed), simulation = Simulation(has_bitmap: true), reports = List<Text>()
   policies = random_revisions(edit rng, policy_names.size)
   texts = policies.map(policy => write_policy(edit rng, policy).text())
   for at, name in policy_names { write_file("{name}.policy", texts[at]) }
@@ -49,4 +47,36 @@ test "each event uses a policy's file as it is then, until a process has had it"
   }
 
   expect reports == trace.reports
+}
+
+test "a refused revision is built again only when its files change" {
+  var simulation = Simulation(has_bitmap: true)
+  write_file("v1.policy", "default log")
+  for name in ["v2", "v3"] { write_file("{name}.policy", "default allow") }
+  for line in ["start w", "attach w v1"] { expect simulation.play_line(line) is none }
+  for _ in 0..3 {
+    for name in ["v2", "v3"] {
+      expect simulation.play_line("replace w v1 {name}") is not none
+    }
+  }
+
+  expect simulation.kernel.filters.size == 3
+
+  (file, text) = each(("v2.policy", "log 1\ndefault allow"), ("v2.sample", "1"))
+  write_file(file, text)
+  for _ in 0..3 { expect simulation.play_line("replace w v1 v2") is not none }
+  expect simulation.kernel.filters.size == 4
+}
+
+test "a refused revision that's then spoiled or removed is a mistake" {
+  var simulation = Simulation(has_bitmap: true)
+  write_file("v2.policy", "default allow")
+  for line in ["start w", "replace w v1 v2"] { _ = simulation.play_line(line) }
+  write_file("v2.policy", "allow 1")
+  expect simulation.play_line("attach w v2") fails BadInput {
+    message: "p/v2.policy: the policy has no default",
+  }
+
+  _ = Fs.files.swap_remove("p/v2.policy")
+  expect simulation.play_line("attach w v2") fails io.Error { reason: :missing, .. }
 }
