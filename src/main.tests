@@ -781,6 +781,35 @@ test "neither a process nor its child can shed a filter by replacing it" with sc
   })
 }
 
+fn refusals_in(trace: Str) -> List<Text> {
+  result = run_trace(trace)
+  expect result.exit_code == 0
+  result.stdout.lines().filter(line => line.contains("replace refused")).map(line => "{line}")
+}
+
+test "a list of kills can move above a list of allows, if it loses none" with scenarios {
+  with_tool(() => {
+    allows = List.filled_by(8, n => "allow 16 if arg1 == {n + 1}\n").join("")
+    kills = List.filled_by(8, n => "kill 16 if arg2 == {n + 1}\n").join("")
+    write_file("v1.policy", "{allows}{kills}default errno 1")
+    write_file("v2.policy", "{kills}{allows}default errno 1")
+    write_file("v3.policy", "{kills.replace("kill 16 if arg2 == 5\n", "")}{allows}default errno 1")
+    trace = """
+      start w
+      attach w v1
+      replace w v1 v3
+      replace w v1 v2
+      replace w v2 v1
+      replace w v1 v3
+      """
+    expect refusals_in(trace) == [
+      "line 3: w: replace refused: v3 is looser than v1",
+      "line 5: w: replace refused: v1 is looser than v2",
+      "line 6: w: replace refused: it doesn't have v1",
+    ]
+  })
+}
+
 test "a replacement that's too hard to settle is refused" with scenarios {
   with_tool(() => {
     write_hard_policies()

@@ -1,0 +1,38 @@
+#!/bin/sh
+# Replaces policies that are far larger than a real service's, with the built program.
+set -e
+
+# Takes OLD and NEW, and whether NEW is `accepted` or `looser`.
+check() {
+  printf 'start w\nattach w %s\nreplace w %s %s\n' "$1" "$1" "$2" > trace
+  timeout $seconds "$PROGRAM" run . trace > out
+  case $3 in
+    accepted) [ "$(grep -c 'replace refused' out)" = 0 ] ;;
+    looser) grep -qx "line 3: w: replace refused: $2 is looser than $1" out ;;
+  esac
+}
+
+# Two lists of 5,000 values change places, which makes 25 million changes.
+seconds=30
+seq 5000 | sed 's/^/allow 16 if arg1 == /' > allows
+seq 5000 | sed 's/^/kill 16 if arg2 == /' > kills
+echo 'default errno 1' > default
+cat allows kills default > allows_first.policy
+cat kills allows default > kills_first.policy
+check allows_first kills_first accepted
+check kills_first allows_first looser
+
+# 400 lines on 300 calls, a fifth of them for any call, each test two or three flags. The allow lines go.
+seconds=10
+awk 'function draw(n) { seed = seed * 16807 % 2147483647; return int(seed / 7) % n }
+     BEGIN { seed = 1; split("allow,allow,log,errno 1,errno 13,trap,kill", verdicts, ",")
+             for (n = 0; n < 400; n++) {
+               printf "%s %s", verdicts[1 + draw(7)], draw(5) ? draw(300) : "any"
+               count = 2 + draw(2)
+               for (k = 0; k < count; k++)
+                 printf " %s arg%d & %d %s 0", k ? "and" : "if", draw(4), 2 ^ draw(16), draw(2) ? "==" : "!="
+               print ""
+             } }' | cat - default > flags.policy
+grep -v '^allow' flags.policy > fewer_flags.policy
+check flags fewer_flags accepted
+check fewer_flags flags looser
