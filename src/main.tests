@@ -810,6 +810,37 @@ test "a list of kills can move above a list of allows, if it loses none" with sc
   })
 }
 
+test "a stricter default doesn't excuse a milder line" with scenarios {
+  with_tool(() => {
+    flags = "allow 60 if arg0 & 1 == 1 and arg1 & 4 == 0"
+    write_file("v1.policy", "{flags}\ntrap 59\ndefault errno 1")
+    write_file("v2.policy", "{flags}\nerrno 1 59\ndefault kill")
+    write_file("v3.policy", "{flags}\ntrap 59\ndefault kill")
+    write_file("stop.policy", "default kill")
+    trace = """
+      start w
+      attach w v1
+      replace w v1 v2
+      replace w v1 v3
+      replace w v3 stop
+      replace w stop v3
+      """
+    expect refusals_in(trace) == [
+      "line 3: w: replace refused: v2 is looser than v1",
+      "line 6: w: replace refused: v3 is looser than stop",
+    ]
+  })
+}
+
+test "a lockdown is accepted, however hard the old policy is to search" with scenarios {
+  with_tool(() => {
+    hard = pigeonhole_policy(7).trim_suffix("allow 1\ndefault trap\n").replace("kill", "allow")
+    write_file("v1.policy", "{hard}default errno 1")
+    write_file("v2.policy", each("default kill", "default kill\n{hard}"))
+    expect refusals_in("start w\nattach w v1\nreplace w v1 v2") == []
+  })
+}
+
 test "a replacement that's too hard to settle is refused" with scenarios {
   with_tool(() => {
     write_hard_policies()

@@ -36,3 +36,22 @@ awk 'function draw(n) { seed = seed * 16807 % 2147483647; return int(seed / 7) %
 grep -v '^allow' flags.policy > fewer_flags.policy
 check flags fewer_flags accepted
 check fewer_flags flags looser
+
+# 900 rules that each test three of 200 bits are too hard to search, but can still be locked down.
+seconds=45
+awk 'BEGIN { seed = 1
+             for (n = 0; n < 900; n++) {
+               printf "allow 60"
+               for (k = 0; k < 3; k++) {
+                 seed = seed * 16807 % 2147483647
+                 bit = 2 ^ (seed % 40)
+                 printf " %s arg%d & %.0f %s 0", k ? "and" : "if", int(seed / 40) % 5, bit,
+                        int(seed / 200) % 2 ? "==" : "!="
+               }
+               print ""
+             } }' > tangle
+echo 'default kill' > stop.policy
+cat tangle default > tangled.policy
+cat tangle stop.policy > tangled_stop.policy
+check tangled stop accepted
+check tangled tangled_stop accepted
