@@ -30,6 +30,20 @@ pub spec fn is_milder(now: Verdict, was: Verdict) -> Bool {
   }
 }
 
+// Whether every verdict of the new rules is `kill`, or they differ from the old ones only by a last
+// rule, which is the default, that's no milder. The lines' numbers don't matter.
+pub spec fn is_lockdown(before: [Rule], after: [Rule]) -> Bool {
+  (every rule in after { rule.verdict is :kill })
+    or (before.size == after.size and every at, was in before {
+      Rule { ..after[at], line: was.line, verdict: was.verdict } == was
+        and if at == before.size - 1 {
+          not is_milder(after[at].verdict, was.verdict)
+        } else {
+          after[at].verdict == was.verdict
+        }
+    })
+}
+
 // In the order in which they're reported.
 pub type Kind = looser | stricter | different
 

@@ -2,7 +2,7 @@
 // except to put one that's at least as strict in its place.
 import ./bitmap { Bitmap }
 import ./calls { Call, Verdict }
-import ./changes { is_milder }
+import ./changes { is_lockdown, is_milder }
 import ./comparison { Comparison }
 import ./filter { Filter }
 import ./graph { Decision }
@@ -63,12 +63,12 @@ pub spec fn is_as_strict(now: Filter, was: Filter) -> Bool {
   every call: Call { not is_milder(now.verdict_for(call), was.verdict_for(call)) }
 }
 
-// Whether this is true of the two filters. A search that gave up says nothing about them.
+// Whether this is true of the two filters. A search may give up, but never on a lockdown.
 spec fn is_fair(objection: Objection?, outgoing: Filter, incoming: Filter) -> Bool {
   match objection {
     none => is_as_strict(incoming, outgoing)
     some(:looser) => not is_as_strict(incoming, outgoing)
-    some(:unsettled) => true
+    some(:unsettled) => not is_lockdown(outgoing.policy.rules, incoming.policy.rules)
     else => false
   }
 }

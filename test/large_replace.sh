@@ -22,6 +22,20 @@ cat kills allows default > kills_first.policy
 check allows_first kills_first accepted
 check kills_first allows_first looser
 
+# However many harmless changes there are, and whatever the lists look like, they aren't listed on the
+# way to the answer. One dropped value is still found among them.
+for allow in 'allow any if arg1 == &' 'log 10-20 if arg0 != 0 and arg1 \& 0xffff == &'; do
+  for kill in 'kill any if arg2 == &' 'trap 16 if arg2 \& 0xffffffff == &'; do
+    seq 3000 | sed "s/.*/$allow/" > mild
+    seq 3000 | sed "s/.*/$kill/" > strict
+    cat mild strict default > before.policy
+    tac strict mild | cat - default > after.policy
+    tac strict mild | sed 1500d | cat - default > dropped.policy
+    check before after accepted
+    check before dropped looser
+  done
+done
+
 # 400 lines on 300 calls, a fifth of them for any call, each test two or three flags. The allow lines go.
 seconds=10
 awk 'function draw(n) { seed = seed * 16807 % 2147483647; return int(seed / 7) % n }
