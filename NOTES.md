@@ -1,14 +1,7 @@
 # Notes
 
 ## Open questions about the spec
-- **Should `replace` ever be able to loosen a process's policy?** Its ticket doesn't say, but
-  `replace web web open` would then shed a filter, even an inherited one, and rule 5 forbids that. So
-  it's refused unless `compare OLD NEW` would exit with 0, and a revision that permits more needs a
-  newly started process. Allowing it would take a change to rule 5, and a way to say who may do it.
-- **Is a looser NEW acceptable if another of the process's filters covers the difference?** For now it's
-  refused, since rule 5 is about each filter.
-- **May a replacement change an errno?** For now it may, even in an inherited filter, since the call is
-  still refused and `compare` passes it. No other event can turn one errno into another.
+None.
 
 ## Rules that must always hold
 1. The graph gives every call the verdict that I'd get by reading my rules in order.
@@ -73,8 +66,8 @@
 - A process's filters run oldest first, and stop at a `kill`. Each is skipped if its own bitmap has
   the call. A replacement is as old as the filter whose place it took, so its errno wins over later ones.
 - A replacement is refused for the first of these that applies: the process lacks OLD, it has NEW, NEW
-  is found to be looser, or the search gave up. Each pair of policies gets the whole of `compare`'s
-  budget, so the last two don't depend on the rest of the trace.
+  is found to be looser, or the search gave up. Each pair of policies gets a budget of its own, as large
+  as `compare`'s, so the last two don't depend on the rest of the trace.
 - A refused replacement counts nowhere in the table or the totals, and doesn't affect the exit code.
 - Until some process has had a policy, each `attach` or `replace` that names it reads its file and its
   sample, even if the event is skipped or refused, and a missing policy or a mistake in either stops the
@@ -87,6 +80,8 @@
 - When filters give different errnos, the oldest filter's wins, though Linux chooses the newest.
 - A condition with no mask compares all 64 bits, even of an argument that Linux reads as an `int`.
 - `run` follows no link out of its folder of policies.
+- `replace` never loosens a policy, for anyone, even if another of the process's filters covers the
+  difference. It may change an errno, even one that came from another filter.
 - The bitmap ends at call 1023.
 - Leading conditional `any` rules may be copied for each call that has later rules of its own.
 - The sample needn't reorder rules on different bits.

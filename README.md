@@ -99,9 +99,13 @@ After `replace`, calls spend no comparisons on OLD, which may be a filter that t
 Children forked later inherit NEW, and every other process stays as it is.
 
 **A replacement can't loosen a policy,** or a process could shed a filter by swapping it for one that
-allows everything. It's accepted only if `compare` would exit with 0 for OLD and NEW, whatever other
-filters the process has. So it may tighten verdicts or change an errno, but it can't undo a tightening,
-and a revision that permits more needs a newly started process.
+allows everything. It's accepted only if no call gets a milder verdict from NEW than from OLD, whatever
+other filters the process has. So it may tighten verdicts or change an errno, but it can't undo a
+tightening, and a revision that permits more needs a newly started process.
+
+On a contrived policy, the search for a milder verdict can give up. **It never does on a lockdown:** a
+NEW whose verdicts are all `kill`, or that differs from OLD only by a stricter default. It ignores
+changes that aren't looser, so `replace` may accept what `compare` leaves unsettled.
 
 A refused replacement changes nothing, and prints a line such as `line 7: web: replace refused: it
 doesn't have v1`. For `replace web v1 v2`, the reason is the first of these that applies:
@@ -111,7 +115,7 @@ doesn't have v1`. For `replace web v1 v2`, the reason is the first of these that
 | `it doesn't have v1` | The process lacks OLD, which then needs no file |
 | `it already has v2` | It has NEW, even if that's OLD |
 | `v2 is looser than v1` | Some call would get a milder verdict from NEW. `compare` shows which |
-| `v2 may be looser than v1, but the search gave up` | `compare` would report unsettled numbers |
+| `v2 may be looser than v1, but the search gave up` | No such call was found, but there may be one |
 
 ## Comparing two policies
 
@@ -173,8 +177,8 @@ release. Otherwise it exits with 0, even if a stricter policy would break the sa
   call's verdict gets milder for that process. An errno may change, even one that came from another of
   its filters (`Kernel.replace`).
 - A replacement is always refused if the process lacks OLD, or else if it has NEW, and those reasons
-  are given only then. It's refused as looser only if NEW gives some call a milder verdict
-  (`Kernel.replace`).
+  are given only then. It's refused as looser only if NEW gives some call a milder verdict, and a
+  lockdown is never refused because the search gave up (`Kernel.replace`).
 
 **Playing a trace**, once a line has been read as an event:
 - A name always means the same process, which no other name shares. That process loses a filter only
@@ -199,8 +203,7 @@ release. Otherwise it exits with 0, even if a stricter policy would break the sa
 
 **Where the proofs stop:**
 - Any search may give up. So it isn't proved that `build` finds what's unreachable, that `compare`
-  settles a number, or that `replace` accepts a policy that loosens nothing. On a contrived policy,
-  `replace` refuses even a NEW that kills every call.
+  settles a number, or that `replace` accepts a policy that loosens nothing, unless it's a lockdown.
 - Three of the rules above rest on a check as the program runs: that an example is real, that a listed
   number really has its change, and that a policy refused as looser really is. Each example that the
   search finds is tried against the rules, and a wrong one would panic. That the graph has no cycle is
@@ -227,7 +230,8 @@ release. Otherwise it exits with 0, even if a stricter policy would break the sa
   test/large_compare.sh have to be settled, and so does a number with the same rules on both sides when
   no effort at all is allowed.
 - That an ordinary replacement which loosens nothing is accepted. For drawn revisions, the kernel's
-  answers and `run`'s output are compared with trying all calls.
+  answers and `run`'s output are compared with trying all calls. Adding `kill` lines, moving them to the
+  top and removing `allow` lines have to be accepted when no effort at all is allowed.
 - That frequent calls come first and the graph is small. The layout is a heuristic, and not optimal.
   On drawn policies, a sample's calls take no more comparisons than they would with no sample, though
   a contrived policy can break that.
@@ -274,10 +278,19 @@ For each piece, `compare` searches every pair of rules that could decide the sam
 any long list of one argument's values. Rules that keep their order need no search, so it's slowest
 when many overlapping rules are reordered or replaced.
 
-`replace` makes the same comparison, once for each OLD and NEW, however many processes ask. For that,
-`run` keeps each policy's rules in memory beside its graph. A policy that no process has had is read for
-every event that names it, but it's built and compared again only if its bytes or its sample's have
-changed. Each version that was built stays in memory.
+`replace` searches only the pairs whose verdict gets milder, and stops at the first such call. These
+runs attach OLD and replace it, and most of their time goes on building the two graphs:
+
+| Policies | Time | Memory |
+|-|-:|-:|
+| Lists of 5,000 values on two arguments, which change places | 3 s | 16 MB |
+| 400 random lines of flags on 300 calls, with the `allow` lines removed | 0.3 s | 13 MB |
+| 900 rules that each test three random bits, replaced by `default kill` | 3 s | 8 MB |
+
+It searches once for each OLD and NEW, however many processes ask. For that, `run` keeps each policy's
+rules in memory beside its graph. A policy that no process has had is read for every event that names
+it, but it's built and searched again only if its bytes or its sample's have changed. Each version that
+was built stays in memory.
 
 ## The code
 
@@ -290,5 +303,6 @@ changed. Each version that was built stays in memory.
 | bitmap, filter, kernel | Enforcing them |
 | changes, comparison, impact | What a change is, all the changes between two policies, and the sample's calls under each |
 | sides, pairs, least, memo | The search for one piece's changes, and for their least examples |
+| loosening | The search for one call that a replacement would give a milder verdict |
 | words, policy_file, sample, events, inputs | Reading files |
 | main, report, change_report, simulation, tally | The commands |

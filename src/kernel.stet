@@ -3,9 +3,9 @@
 import ./bitmap { Bitmap }
 import ./calls { Call, Verdict }
 import ./changes { is_lockdown, is_milder }
-import ./comparison { Comparison }
 import ./filter { Filter }
 import ./graph { Decision }
+import ./loosening { find_loosening }
 
 pub type FilterId = index of Kernel.filters
 pub type Pid = index of Kernel.processes
@@ -209,9 +209,11 @@ pub fn Kernel.replace(edit self, pid: Pid, outgoing: FilterId, incoming: FilterI
 fn judge(outgoing: Filter, incoming: Filter) -> Objection? {
   claim is_fair(result, outgoing, incoming)
 
-  comparison = Comparison(outgoing.policy, incoming.policy)
-  if comparison.passes() { return none }
-  if comparison.finds_looser() { :looser } else { :unsettled }
+  match find_loosening(outgoing.policy, incoming.policy) {
+    :absent => none
+    :found(_) => :looser
+    :gave_up => :unsettled
+  }
 }
 
 pub fn Kernel.exit(edit self, pid: Pid) {

@@ -844,8 +844,9 @@ test "a lockdown is accepted, however hard the old policy is to search" with sce
 test "a replacement that's too hard to settle is refused" with scenarios {
   with_tool(() => {
     write_hard_policies()
-    expect run_trace("start a\nattach a old\nreplace a old new\ncall a 5") == printed("""
-      line 3: a: replace refused: new may be looser than old, but the search gave up
+    write_file("logged.policy", "log 60 70-72\nallow 5\ndefault trap")
+    expect run_trace("start a\nattach a logged\nreplace a logged old\ncall a 5") == printed("""
+      line 3: a: replace refused: old may be looser than logged, but the search gave up
       process  state    filters  calls  refused  skipped  comparisons
       a        running        1      1        0        0         0.00
       calls: 1, refused: 0, comparisons per call: 0.00
@@ -854,6 +855,9 @@ test "a replacement that's too hard to settle is refused" with scenarios {
     // Call 5 is found to be looser, whatever becomes of the hard ones.
     expect run_trace("start a\nattach a new\nreplace a new old").stdout.lines()[0]
       == "line 3: a: replace refused: old is looser than new"
+
+    // This way round `compare` gives up too, but only on a change that would be stricter.
+    expect refusals_in("start a\nattach a old\nreplace a old new") == []
   })
 }
 

@@ -69,9 +69,7 @@ fn search(
   if sides.dividing_bit() is some(fact) {
     zero = sides.given(fact)
     one = sides.given(fact.negated())
-
-    // Trying every pair takes quadratic time.
-    if zero.weight().pow(2) + one.weight().pow(2) < sides.weight().pow(2) / 16 * 15 {
+    if sides.is_quicker_as(zero, one) {
       return search(zero, facts + [fact], edit examples, edit solver)
         and search(one, facts + [fact.negated()], edit examples, edit solver)
     }
@@ -131,7 +129,7 @@ fn search_pairs(
 }
 
 // Where the first rule that matches is, or the number of rules if none does.
-spec fn position(rules: [Rule], args: Args) -> Int {
+pub spec fn position(rules: [Rule], args: Args) -> Int {
   claim 0 <= result <= rules.size
   claim first_met(rules, args) == rules.get(result)
   claim result == rules.size or all_hold(rules[result].conditions, args)
@@ -144,7 +142,7 @@ spec fn position(rules: [Rule], args: Args) -> Int {
 
 // How many of the other policy's rules, from the top, may decide arguments that match this rule.
 // None get past its own copy, so rules that are in the same order in both policies need no search.
-fn partner_count(rule: Rule, others: [Rule]) -> Int {
+pub fn partner_count(rule: Rule, others: [Rule]) -> Int {
   claim 0 <= result <= others.size
   claim every args: Args {
     if all_hold(rule.conditions, args) and position(others, args) < others.size {

@@ -115,6 +115,11 @@ pub fn Sides.dividing_bit(self) -> Condition? {
   best
 }
 
+// Whether it's quicker to try the pairs of rules in these two parts, which takes quadratic time.
+pub fn Sides.is_quicker_as(self, zero: Sides, one: Sides) -> Bool {
+  zero.weight().pow(2) + one.weight().pow(2) < @weight().pow(2) / 16 * 15
+}
+
 // How many conditions compare each bit of each argument with 0, and with 1.
 data BitCounts {
   zeros: [[u64; 64]; arg_count] = [[0; 64]; arg_count],

@@ -1,0 +1,90 @@
+import random
+import ./calls { Verdict }
+import ./comparison { Comparison }
+import ./fixtures { deciding_rule, edit_value_list, plain_loosens, random_crowded_policy }
+import ./fixtures { random_edit, random_policy, random_value_list, random_verdict }
+import ./fixtures { parse_policy, pigeonhole_policy, random_wide_policy, value_list_args }
+
+fn drawn_policy(edit rng: random.Rng, is_crowded: Bool) -> Policy {
+  if is_crowded { random_crowded_policy(edit rng) } else { random_policy(edit rng) }
+}
+
+fn is_looser_for(before: Policy, after: Policy, call: Call) -> Bool {
+  deciding_rule(after, call).verdict.strictness() < deciding_rule(before, call).verdict.strictness()
+}
+
+fn with_rules(policy: Policy, rules: List<Rule>, default_verdict: Verdict) -> Policy {
+  Policy(rules, default_verdict, policy.rules.size)
+}
+
+test "a looser call is found exactly when there is one, unless the search gives up" (
+  seed: u64,
+  is_crowded: Bool,
+  is_hurried: Bool,
+) {
+  var rng = random.new(seed)
+  before = drawn_policy(edit rng, is_crowded)
+  after = random_edit(edit rng, before)
+  match find_loosening(before, after, if is_hurried { rng.below(30) } else { default_effort }) {
+    :found(call) => expect is_looser_for(before, after, call)
+    :absent => expect not plain_loosens(before, after)
+    :gave_up => expect is_hurried
+  }
+}
+
+test "dividing a long list of values loses no looser call" (seed: u64) {
+  var rng = random.new(seed)
+  before = random_value_list(edit rng)
+
+  // Sorting the rules tightens the list, and then dropping one may or may not loosen it.
+  var rules = before.rules[..before.rules.size - 1].sorted_by(rule => -rule.verdict.strictness())
+  _ = rules.remove(rng.below(rules.size))
+  sorted = with_rules(before, rules, before.rules[before.rules.size - 1].verdict)
+  for after in [sorted, edit_value_list(edit rng, before)] {
+    match find_loosening(before, after) {
+      :found(call) => expect is_looser_for(before, after, call)
+      :absent => expect not value_list_args()
+        .any(args => is_looser_for(before, after, Call { number: 1, args }))
+      :gave_up => panic("the search gave up")
+    }
+  }
+}
+
+test "it agrees with compare on policies that use the whole format" (seed: u64) {
+  var rng = random.new(seed)
+  before = random_wide_policy(edit rng)
+  after = random_edit(edit rng, before)
+  comparison = Comparison(before, after)
+  loosening = find_loosening(before, after)
+  expect (loosening is :absent) == comparison.passes()
+  expect (loosening is :found(_)) == comparison.finds_looser()
+}
+
+test "the usual ways to tighten a policy need no search" (seed: u64, is_crowded: Bool) {
+  var rng = random.new(seed)
+  before = drawn_policy(edit rng, is_crowded)
+  rules = before.rules[..before.rules.size - 1]
+  fallback = before.rules[before.rules.size - 1].verdict
+  other = random_verdict(edit rng)
+  raised = if other.strictness() > fallback.strictness() { other } else { fallback }
+  kills = random_policy(edit rng).rules.map(rule => Rule { ..rule, verdict: :kill })
+
+  for after in [
+    with_rules(before, kills, :kill),
+    with_rules(before, rules, raised),
+    with_rules(before, kills[..kills.size - 1] + rules, raised),
+    with_rules(before, rules.filter(rule => rule.verdict is not :allow), raised),
+    with_rules(before, rules.sorted_by(rule => rule.verdict is not :kill), raised),
+  ] {
+    expect find_loosening(before, after, effort: 0) is :absent
+  }
+}
+
+test "a looser call is found past a number that's too hard to settle" {
+  hard = pigeonhole_policy(4)
+  before = parse_policy(hard.replace("allow", "log"))
+  expect find_loosening(before, parse_policy(hard)) is :absent
+  expect find_loosening(before, parse_policy(hard), effort: 100) is :gave_up
+  expect find_loosening(before, parse_policy("log 2\n{hard}"), effort: 100)
+    == :found(Call { number: 2 })
+}
