@@ -7,8 +7,8 @@ import ./least { Least, Solver }
 import ./memo { Memo }
 import ./pairs { partner_count, position }
 import ./pieces { numbers_are_irrelevant }
-import ./reach { default_effort }
-import ./rules { Condition, Policy, Rule, all_hold, contradicts, first_match, first_met }
+import ./reach { Budget, default_effort, reach_past }
+import ./rules { Condition, Policy, Rule, all_hold, contradicts, is_caught, first_match, first_met }
 import ./sides { Sides }
 
 pub type Loosening = found(Call) | absent | gave_up
@@ -150,8 +150,9 @@ fn search(sides: Sides, facts: [Condition], edit solver: Solver) -> Least {
 fn search_pairs(sides: Sides, facts: [Condition], edit solver: Solver) -> Least {
   claim is_right(result, sides, facts)
 
-  after_counts = sides.after.map(rule => partner_count(rule, sides.before))
+  var after_counts = sides.after.map(rule => partner_count(rule, sides.before))
   for i, before in sides.before {
+    invariant are_partner_counts(after_counts, sides)
     invariant every args: Args {
       if all_hold(facts, args) and is_looser(sides.change_at(args)) {
         position(sides.before, args) >= i
@@ -159,6 +160,7 @@ fn search_pairs(sides: Sides, facts: [Condition], edit solver: Solver) -> Least 
     }
 
     for j in 0..partner_count(before, sides.after) {
+      invariant are_partner_counts(after_counts, sides)
       invariant every args: Args {
         if all_hold(facts, args) and is_looser(sides.change_at(args)) {
           position(sides.before, args) > i
@@ -173,8 +175,34 @@ fn search_pairs(sides: Sides, facts: [Condition], edit solver: Solver) -> Least 
       conditions = copy before.conditions + after.conditions + facts
       answer = solver.least_past(sides.before[..i], sides.after[..j], conditions)
       if answer is not :absent { return answer }
+
+      // A rule that's been reworded has no copy to stop at. It would be searched again with each
+      // rule of a long list, though several rules above that list catch it between them.
+      if is_covered(after, sides.before[..i]) { after_counts[j] = i }
+      if is_covered(before, sides.after[..j]) { break }
     }
   }
 
   :absent
+}
+
+// Whether arguments that match a new rule can be decided only by that many old rules, from the top.
+spec fn are_partner_counts(counts: [Int], sides: Sides) -> Bool {
+  counts.size == sides.after.size and every j, rule in sides.after {
+    every args: Args {
+      if all_hold(rule.conditions, args) and position(sides.before, args) < sides.before.size {
+        position(sides.before, args) < counts[j]
+      }
+    }
+  }
+}
+
+// This is only a shortcut, so it makes a routine search and spends nothing that the others need.
+fn is_covered(rule: Rule, others: [Rule]) -> Bool {
+  claim every args: Args {
+    if result and all_hold(rule.conditions, args) { is_caught(others, args) }
+  }
+
+  var budget = Budget { effort: default_effort, reserve: 0 }
+  reach_past(others, rule.conditions, edit budget) is :unreachable
 }

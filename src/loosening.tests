@@ -2,7 +2,9 @@ import random
 import ./calls { Verdict }
 import ./comparison { Comparison }
 import ./fixtures { deciding_rule, edit_value_list, plain_loosens, random_crowded_policy }
-import ./fixtures { random_edit, random_policy, random_value_list, random_verdict }
+import ./fixtures {
+  random_conditions, random_edit, random_policy, random_value_list, random_verdict,
+}
 import ./fixtures { parse_policy, pigeonhole_policy, random_wide_policy, value_list_args }
 
 fn drawn_policy(edit rng: random.Rng, is_crowded: Bool) -> Policy {
@@ -47,6 +49,24 @@ test "dividing a long list of values loses no looser call" (seed: u64) {
         .any(args => is_looser_for(before, after, Call { number: 1, args }))
       :gave_up => panic("the search gave up")
     }
+  }
+}
+
+test "a policy whose rules are each split in two is looser only if a half is lost" (seed: u64) {
+  var rng = random.new(seed), halves = List<Rule>()
+  whole = random_policy(edit rng)
+  for rule in whole.rules[..whole.rules.size - 1] {
+    fact = random_conditions(edit rng, 1)[0]
+    for half in [fact, fact.negated()] {
+      if rng.chance(0.97) {
+        halves.push(Rule { ..rule, conditions: rule.conditions + [half] })
+      }
+    }
+  }
+
+  split = with_rules(whole, halves, whole.rules[whole.rules.size - 1].verdict)
+  for (before, after) in [(whole, split), (split, whole)] {
+    expect (find_loosening(before, after) is :absent) == not plain_loosens(before, after)
   }
 }
 

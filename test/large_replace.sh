@@ -36,6 +36,16 @@ for allow in 'allow any if arg1 == &' 'log 10-20 if arg0 != 0 and arg1 \& 0xffff
   done
 done
 
+# One list is reworded, with a line for each two values, so no rule of it has a copy on the other side.
+seq 2 2 5000 | sed 's/^/kill 16 if arg2 \& 0xfffffffffffffffe == /' > paired_kills
+seq 2 2 5000 | sed 's/^/allow 16 if arg1 \& 0xfffffffffffffffe == /' > paired_allows
+cat paired_kills allows default > paired_kills.policy
+cat paired_allows kills default > paired_allows.policy
+echo 'kill 16 if arg2 == 5001' | cat - kills_first.policy > more_kills.policy
+echo 'allow 16 if arg1 == 5001' | cat - allows_first.policy > more_allows.policy
+check paired_kills more_kills accepted
+check more_allows paired_allows accepted
+
 # 400 lines on 300 calls, a fifth of them for any call, each test two or three flags. The allow lines go.
 seconds=10
 awk 'function draw(n) { seed = seed * 16807 % 2147483647; return int(seed / 7) % n }
