@@ -534,6 +534,41 @@ test "run shapes each graph by the policy's sample" with scenarios {
   })
 }
 
+fn none_of(bits: Str, values: [Int]) -> Text {
+  values.map(value => "{bits} != {value}").join(" and ")
+}
+
+test "the busiest value in a list of != is tested first" with scenarios {
+  with_tool(() => {
+    sevens = none_of("arg1", List.filled_by(300, n => n * 7))
+    requests = [1, 2, 3, 4, 0xf, 0x10, 0x13, 0x14, 0x1b, 0x21, 0x50, 0x51].map(n => 0x5400 + n)
+    (rule, sample, calls, totals) = each(
+      (
+        "kill 16 if {sevens}",
+        "16 0 2093 x100",
+        "call w 16 0 2093",
+        "1, refused: 0, comparisons per call: 2.00",
+      ),
+      (
+        "errno 25 16 if {none_of("arg1 & 0xffffffff", requests)}",
+        "16 3 0x541b x1000",
+        "call w 16 3 0x541b\ncall w 16 4 0x10000541b",
+        "2, refused: 0, comparisons per call: 2.00",
+      ),
+      (
+        "errno 25 16 if arg0 == 0 and {none_of("arg1", requests)}",
+        "16 0 0x541b x1000",
+        "call w 16 0 0x541b\ncall w 16 1 0x5412",
+        "2, refused: 0, comparisons per call: 2.50",
+      ),
+    )
+
+    write_file("v.policy", "{rule}\ndefault allow")
+    write_file("v.sample", sample)
+    expect run_trace("start w\nattach w v\n{calls}").stdout.ends_with("\ncalls: {totals}\n")
+  })
+}
+
 fn run_trace(trace: Str) -> CommandResult {
   write_file("t", trace)
   run_command("run . t")
@@ -807,6 +842,33 @@ test "a list of kills can move above a list of allows, if it loses none" with sc
       "line 5: w: replace refused: v1 is looser than v2",
       "line 6: w: replace refused: it doesn't have v1",
     ]
+  })
+}
+
+test "a policy that was refused as a replacement can be attached, and replaced" with scenarios {
+  with_tool(() => {
+    write_file("v1.policy", "default log")
+    write_file("v2.policy", "default allow")
+    write_file("v3.policy", "default errno 1")
+    trace = """
+      start w
+      attach w v1
+      replace w v1 v2
+      replace w v2 v3
+      attach w v2
+      replace w v1 v2
+      replace w v2 v3
+      call w 59
+      """
+    expect run_trace(trace) == printed("""
+      line 3: w: replace refused: v2 is looser than v1
+      line 4: w: replace refused: it doesn't have v2
+      line 6: w: replace refused: it already has v2
+      line 8: w: call 59: errno 1
+      process  state    filters  calls  refused  skipped  comparisons
+      w        running        2      1        1        0         0.00
+      calls: 1, refused: 1, comparisons per call: 0.00
+      """)
   })
 }
 
