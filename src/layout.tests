@@ -48,6 +48,33 @@ test "the commonest argument comes first too" (request: u8) {
   expect graph.decide(call).comparisons == 1
 }
 
+test "a list of != is searched just as the same values on lines of their own are" (seed: u64) {
+  var rng = random.new(seed)
+  mask = [u64.max_value(), 0xffff_ffff, 0x1f, rng.next() | 1][rng.below(4)]
+  values = List.filled_by(rng.between(1, 40), _ => (rng.next() >> rng.below(64)) & mask)
+  list = values.map(value => "arg1 & {mask} != {value}").join(" and ")
+  lines = values.map(value => "allow 16 if arg1 & {mask} == {value}\n").join("")
+  calls = values
+    .flat_map(value => [value -% 1, value, value | ~mask, value +% 1])
+    .map(arg => Call { number: 16, args: [0, arg, 0, 0, 0, 0] })
+  sample = rng.sample(calls, rng.below(10)).map(call => (call, 1 << rng.below(12)))
+
+  as_list = graph_for(parse_policy("kill 16 if {list}\ndefault allow"), sample)
+  as_lines = graph_for(parse_policy("{lines}kill 16\ndefault allow"), sample)
+  for call in calls { expect as_list.decide(call) == as_lines.decide(call) }
+}
+
+test "conditions on different bits keep their order, and end a list of !=" {
+  other = each("arg2 != 5", "arg1 & 0xff != 5", "arg1 & 0xff == 0")
+  policy = parse_policy(
+    "kill any if arg1 != 1 and arg1 != 3 and {other} and arg1 != 256 and arg1 != 512\ndefault allow"
+  )
+  for (value, comparisons) in [(3, 1), (512, 4)] {
+    call = Call { number: 16, args: [0, u64(value), 0, 0, 0, 0] }
+    expect graph_for(policy, [(call, 9)]).decide(call).comparisons == comparisons
+  }
+}
+
 test "a lopsided sample leaves no call far from the top" {
   graph = graph_for(distinct_calls(), List.filled_by(63, n => (Call { number: u32(n) }, 1 << n)))
   expect graph.depth() <= 14
