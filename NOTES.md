@@ -51,9 +51,10 @@ None.
 - A mask of 0, a value with bits outside its mask, and a number such as `0644` are refused as
   mistakes. An errno is from 1 to 4095.
 - The sample's calls that the bitmap answers carry no weight in shaping the graph.
-- The sample orders the tests of call numbers, and of the values in neighboring rules that compare the
-  same bits. Each such group of tests is left as a balanced search unless the sample's order is
-  quicker for the sample's own calls. Rules on different bits are tested in the order written.
+- The sample orders the tests of call numbers, of the values in neighboring rules that compare the same
+  bits, and of those in a line's neighboring `!=` conditions on the same bits. Each such group of tests
+  is left as a balanced search unless the sample's order is quicker for the sample's own calls. Rules
+  and conditions on different bits are tested in the order written.
 - Only `kill` ends a process, and it doesn't end that process's children. A `trap` is taken to be
   handled.
 - Once a process is killed, the rest of its events are skipped, and children that it would have forked

@@ -234,7 +234,8 @@ release. Otherwise it exits with 0, even if a stricter policy would break the sa
   top and removing `allow` lines have to be accepted when no effort at all is allowed.
 - That frequent calls come first and the graph is small. The layout is a heuristic, and not optimal.
   On drawn policies, a sample's calls take no more comparisons than they would with no sample, though
-  a contrived policy can break that.
+  a contrived policy can break that. A drawn list of `!=` conditions takes the same comparisons as its
+  values would on lines of their own.
 
 ## Speed
 

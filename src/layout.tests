@@ -69,7 +69,7 @@ test "conditions on different bits keep their order, and end a list of !=" {
   policy = parse_policy(
     "kill any if arg1 != 1 and arg1 != 3 and {other} and arg1 != 256 and arg1 != 512\ndefault allow"
   )
-  for (value, comparisons) in [(3, 1), (512, 4)] {
+  for (value, comparisons) in [(3, 1), (512, 3)] {
     call = Call { number: 16, args: [0, u64(value), 0, 0, 0, 0] }
     expect graph_for(policy, [(call, 9)]).decide(call).comparisons == comparisons
   }

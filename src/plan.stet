@@ -12,7 +12,7 @@ import ./rules { Condition, Policy, Rule, all_hold, first_match, first_met, rema
 import ./sifting { sift }
 import ./spans { Spans }
 import ./switches { Arm, Case, Switch, Switches, Target, add_arm }
-import ./switches { arms_rise, cases_rise_within, keeps_outcomes, outcome, target_for }
+import ./switches { arms_rise, case_target, cases_rise_within, keeps_outcomes, outcome, target_for }
 
 // The call numbers for which each line is `:reachable`, and those for which it's `:undecided`. This
 // goes by line and not by rule, since a line's entries don't hide each other, though its rules do.
@@ -334,19 +334,66 @@ fn add_rule(rule: Rule, otherwise: Target, edit switches: Switches) -> Target {
     acts_as(switches.list, result, [rule], old switches.list, otherwise, call)
   }
 
-  var target: Target = :verdict(rule.verdict)
-  for at, condition in reverse rule.conditions {
+  var target: Target = :verdict(rule.verdict), end = rule.conditions.size
+  while end > 0 {
     invariant every call: Call {
       if outcome(old switches.list, otherwise, call) is some(fallback) {
         outcome(switches.list, target, call)
-          == if all_hold(rule.conditions[at..], call.args) { rule.verdict } else { fallback }
+          == if all_hold(rule.conditions[end..], call.args) { rule.verdict } else { fallback }
       }
     }
 
-    Condition { arg, mask, value, is_equal } = condition
-    (if_equal, if_different) = if is_equal { (target, otherwise) } else { (otherwise, target) }
-    target = switches.add_cases(arg, mask, [Case { value, target: if_equal }], if_different)
+    Condition { arg, mask, value, is_equal } = rule.conditions[end - 1]
+    if is_equal {
+      target = switches.add_cases(arg, mask, [Case { value, target }], otherwise)
+      end -= 1
+    } else {
+      // Neighboring `!=` conditions on the same bits share one switch, as a run of rules does.
+      var start = end - 1
+      while start > 0 and excludes_value(rule.conditions[start - 1], arg, mask) { start -= 1 }
+      target =
+        add_exclusions(rule.conditions[start..end], arg, mask, target, otherwise, edit switches)
+      end = start
+    }
   }
 
   target
+}
+
+fn excludes_value(condition: Condition, arg: ArgIndex, mask: u64) -> Bool {
+  not condition.is_equal and condition.arg == arg and condition.mask == mask
+}
+
+// Adds a switch that leads to `if_met` if `arg & mask` has none of the conditions' values.
+fn add_exclusions(
+  conditions: [Condition],
+  arg: ArgIndex,
+  mask: u64,
+  if_met: Target,
+  otherwise: Target,
+  edit switches: Switches,
+) -> Target {
+  proved require every condition in conditions { excludes_value(condition, arg, mask) }
+  claim keeps_outcomes(old switches.list, switches.list)
+  claim every call: Call {
+    outcome(switches.list, result, call) == outcome(
+      old switches.list,
+      if all_hold(conditions, call.args) { if_met } else { otherwise },
+      call,
+    )
+  }
+
+  var values = conditions.map(condition => condition.value)
+  values.sort()
+  values.dedup()
+  cases = values.map(value => Case { value, target: otherwise })
+  prove every args: Args {
+    all_hold(conditions, args) == not values.has(args[arg] & mask)
+  }
+
+  prove every value: u64 {
+    case_target(cases, value, if_met) == if values.has(value) { otherwise } else { if_met }
+  }
+
+  switches.add_cases(arg, mask, cases, if_met)
 }

@@ -16,12 +16,13 @@ awk 'BEGIN { for (n = 0; n <= 5000; n++) print "allow 16 if arg1 ==", n % 5000 *
 grep -q 'at most 1[0-9] comparisons deep' out
 [ "$(grep unreachable out)" = 'line 5001 is unreachable' ]
 
-# One rule with 10,000 conditions doesn't overflow the stack.
+# One rule with 10,000 conditions doesn't overflow the stack, and they're searched too.
 awk 'BEGIN { printf "allow 1 if arg0 != 0"; for (n = 1; n < 10000; n++) printf " and arg0 != %d", n
              print "\ndefault kill" }' > long.policy
 printf '1 9999\n1 10000 x2\n' > long.sample
 "$PROGRAM" build long.policy long.sample > out
 grep -q '^calls: 3, refused: 1,' out
+grep -q 'at most 2 comparisons deep' out
 
 # 2,000 nested ranges cut the calls into 4,000 pieces, which mustn't each compare every two rules.
 # In the second policy, each rule from the 1,001st is a repeat.
