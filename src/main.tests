@@ -1,4 +1,6 @@
 // These tests run the real main on a simulated machine.
+import file_details
+import io
 import random
 import server/scenarios { CommandResult, run_command, write_file }
 import ./calls { Call }
@@ -595,6 +597,35 @@ test "refusals before a mistake in the trace are still printed" with scenarios {
   with_tool(() => {
     result = run_trace("start a\nattach a web\ncall a 59\nstop a")
     expect result.exit_code == 2 and result.stdout == "line 3: a: call 59: kill\n"
+  })
+}
+
+fn with_folder(scene: fn()) {
+  with_tool(() => {
+    io.make_folders("L")
+    for name in ["L/v1.policy", "L/other.policy"] { write_file(name, "default log") }
+    write_file("t", "start a\nattach a other\nattach a web")
+    scene()
+  })
+}
+
+test "a link that passes outside the folder is named, even if it comes back or is broken"
+    with scenarios {
+  with_folder(() => {
+    target: Path = each("../L/v1.policy", "../web.policy", "../nothing", "/here/web.policy")
+    link: Path = each("L/web.policy", "L/other.sample")
+    file_details.make_symlink(target, link)
+    expect run_command("run L t") == refused("{link}: the link leaves the folder")
+  })
+}
+
+test "a sample that's a broken link is no sample, unless it links to itself" with scenarios {
+  with_folder(() => {
+    file_details.make_symlink("v1.policy", "L/web.policy")
+    file_details.make_symlink("nothing", "L/other.sample")
+    expect run_command("run L t").exit_code == 0
+    file_details.make_symlink("web.sample", "L/web.sample")
+    expect run_command("run L t") == refused("L/web.sample: the path or the operation is invalid")
   })
 }
 

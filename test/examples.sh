@@ -22,3 +22,21 @@ code=0
 "$PROGRAM" build missing 2> err || code=$?
 [ "$code" = 2 ]
 grep -qx 'sysfilter: missing: no such file or folder' err
+
+# A link out of the folder gets one line, with no advice from the runtime. Links within it work.
+mkdir L
+ln -s L alias
+echo 'default log' > L/v1.policy
+printf 'start w\nattach w web\n' > trace
+for target in ../L/v1.policy ../nothing "$(pwd -P)/alias/v1.policy" /elsewhere/L/v1.policy; do
+  ln -sf "$target" L/web.policy
+  code=0
+  "$PROGRAM" run L trace 2> err || code=$?
+  [ "$code" = 2 ]
+  [ "$(cat err)" = 'sysfilter: L/web.policy: the link leaves the folder' ]
+done
+
+for target in v1.policy "$(pwd -P)/L/v1.policy" "$(pwd -P)/alias/v1.policy"; do
+  ln -sf "$target" L/web.policy
+  "$PROGRAM" run alias trace > out
+done
