@@ -2,6 +2,7 @@
 import file_details
 import io
 import random
+import system
 import server/scenarios { CommandResult, run_command, write_file }
 import ./calls { Call }
 import ./comparing { plain_comparison }
@@ -616,6 +617,47 @@ test "a link that passes outside the folder is named, even if it comes back or i
     link: Path = each("L/web.policy", "L/other.sample")
     file_details.make_symlink(target, link)
     expect run_command("run L t") == refused("{link}: the link leaves the folder")
+  })
+}
+
+fn random_link_target(edit rng: random.Rng) -> Path {
+  starts = ["", "", "", "", "./", "/here/", "/here/L/", "/here/alias/"]
+  names = ["..", "..", "L", "sub", "sub", "a", "b", "v1.policy", "nothing"]
+  steps = List.filled_by(rng.below(3), _ => "{names[rng.below(names.size)]}/")
+  last = if rng.chance(0.5) { "v1.policy" } else { names[rng.below(names.size)] }
+  system.any_path("{starts[rng.below(starts.size)]}{steps.join("")}{last}")
+}
+
+test "links are said to leave the folder exactly when the runtime won't follow them" (seed: u64)
+    with scenarios {
+  with_folder(() => {
+    var rng = random.new(seed)
+    io.make_folders("L/sub")
+    file_details.make_symlink("L", "alias")
+    for _ in 0..10 {
+      links: List<Path> = ["L/web.policy", "L/a", "L/b", "L/sub/a"]
+      for link in links {
+        io.remove(link)
+        file_details.make_symlink(random_link_target(edit rng), link)
+      }
+
+      folders: List<Path> = ["L", "./L", "/here/L", "alias", "/here/alias"]
+      folder = folders[rng.below(folders.size)]
+      file = folder.inside("web.policy") else panic("that's a plain name")
+      expected = {
+        _ = io.read(file)
+        ""
+      } catch e {
+        if e.reason is :denied {
+          "{folder}/web.policy: the link leaves the folder"
+        } else {
+          e.unquoted()
+        }
+      }
+
+      result = run_command("run {folder} t")
+      expect if expected == "" { result.exit_code == 0 } else { result == refused(expected) }
+    }
   })
 }
 
