@@ -61,7 +61,14 @@ None.
   never run. Skipped calls count as neither calls nor refusals.
 - A name in a trace has letters, digits, `_`, `-` and `.`, and can't be used for a second process. An
   event for a process that's unknown, or that has had its `exit`, is a mistake.
-- A NAME.sample that's a broken link counts as no sample.
+- A NAME.policy or NAME.sample that's a link stops the run if it passes outside the folder, even if it
+  comes back or is broken, and the message says that it leaves the folder. An absolute link counts as
+  inside if it begins with the folder's real path, or with the path that `run` was given.
+- The runtime's advice about package.stet can still come before that message in one case: the folder is
+  given by a relative path that has a slash or is a link, and an absolute link goes through another
+  path with that ending. Telling the two apart would take access to the working folder.
+- A NAME.sample that's any other broken link counts as no sample, but one that links to itself, or into
+  a loop, is an error.
 - Attaching a policy that a process already has changes nothing. One that it has replaced can be
   attached again, and goes last.
 - A process's filters run oldest first, and stop at a `kill`. Each is skipped if its own bitmap has

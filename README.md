@@ -90,6 +90,9 @@ rest of the run, whatever becomes of its files. Until then, each event uses the 
 they are at that moment. So with a trace from a pipe, you can correct a policy that was refused, and try
 it again.
 
+A policy or a sample may be a link within the folder. One that passes outside it is refused, even if it
+comes back, with a message such as `L/web.policy: the link leaves the folder`.
+
 `build` and `run` exit with 0 even if they report refusals or unreachable rules. Every command exits
 with 2 for a file that can't be read or has a mistake, or for output that can't be written.
 
@@ -215,6 +218,8 @@ release. Otherwise it exits with 0, even if a stricter policy would break the sa
   and traces, and passing each step's result to the next in main. Drawn policies, samples and traces
   go through the real main, and `run`'s output is compared with a model that keeps a list of policies
   for each name. Each kind of line break is tried in each kind of file.
+- That a link is said to leave the folder exactly when it does. It's Stet's runtime that refuses one, and
+  drawn chains of links are compared with what that will follow.
 - Everything that's printed. For drawn policies, a test follows the `--graph` listing and compares its
   verdicts with the rules', and others delete the lines and entries reported as unreachable and do the
   same. The counts of nodes, and of a call's comparisons in `build` and `run`, are checked against the
@@ -305,5 +310,5 @@ was built stays in memory.
 | changes, comparison, impact | What a change is, all the changes between two policies, and the sample's calls under each |
 | sides, pairs, least, memo | The search for one piece's changes, and for their least examples |
 | loosening | The search for one call that a replacement would give a milder verdict |
-| words, policy_file, sample, events, inputs | Reading files |
+| words, policy_file, sample, events, inputs, links | Reading files |
 | main, report, change_report, simulation, tally | The commands |

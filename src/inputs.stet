@@ -1,5 +1,9 @@
 // Reads the files that the commands are given, and says where any mistake is.
+part links
+
+import file_details
 import io
+import system
 import ./filter { Filter }
 import ./policy_file { PolicyReader }
 import ./rules { Policy }
@@ -87,9 +91,9 @@ pub fn Source.to_filter(self, has_bitmap: Bool) -> Filter {
 
 // Reads NAME.policy, and NAME.sample if there is one.
 pub fn read_named(folder: Path, name: Str) -> Source {
-  policy = read_snapshot("{folder}/{name}.policy")
-  sample = read_snapshot("{folder}/{name}.sample") catch e {
-    if e.reason is :missing {
+  policy = read_inside(folder, "{name}.policy")
+  sample = read_inside(folder, "{name}.sample") catch e {
+    if e is io.Error { reason: :missing, .. } {
       return Source { policy, sample: Snapshot { file: "", bytes: [] } }
     }
 
@@ -100,4 +104,17 @@ pub fn read_named(folder: Path, name: Str) -> Source {
   Source { policy, sample }
 }
 
-fn read_snapshot(path: Path) -> Snapshot { Snapshot { file: "{path}", bytes: io.read(path) } }
+fn read_inside(folder: Path, file: Str) -> Snapshot {
+  path: Path = "{folder}/{file}"
+  leaves = BadInput { message: "{path}: the link leaves the folder" }
+
+  // Whatever stops the links from being traced stops the read too, which names the file.
+  route = route_of(folder, file) catch _ { Route.inside }
+  if route is :outside { fail leaves }
+  bytes = io.read(path) catch e {
+    if route is :unsure and e.reason is :denied { fail leaves }
+    fail e
+  }
+
+  Snapshot { file: "{path}", bytes }
+}
