@@ -107,7 +107,7 @@ fn Seeker.search_pieces(edit self, candidates: Sides, first: u32, last: u32) -> 
     if first <= call.number <= last { sides.change_for(call) == sides.change_at(call.args) }
   } by {
     numbers_are_irrelevant(sides.before, call)
-    numbers_are_irrelevant(sides.after, call)
+    numbers_are_irrelevant(sides.after, call)  // The same reason holds for both sides.
   }
 
   match @recall_or_search(sides.simplified()) {

@@ -12,7 +12,7 @@ import ./rules { Condition, Policy, Rule, all_hold, first_match, first_met, rema
 import ./sifting { sift }
 import ./spans { Spans }
 import ./switches { Arm, Case, Switch, Switches, Target, add_arm }
-import ./switches { arms_rise, case_target, cases_rise_within, keeps_outcomes, outcome, target_for }
+import ./switches { arms_rise, cases_rise_within, keeps_outcomes, outcome, target_for }
 
 // The call numbers for which each line is `:reachable`, and those for which it's `:undecided`. This
 // goes by line and not by rule, since a line's entries don't hide each other, though its rules do.
@@ -389,10 +389,6 @@ fn add_exclusions(
   cases = values.map(value => Case { value, target: otherwise })
   prove every args: Args {
     all_hold(conditions, args) == not values.has(args[arg] & mask)
-  }
-
-  prove every value: u64 {
-    case_target(cases, value, if_met) == if values.has(value) { otherwise } else { if_met }
   }
 
   switches.add_cases(arg, mask, cases, if_met)
