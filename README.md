@@ -117,7 +117,7 @@ doesn't have v1`. For `replace web v1 v2`, the reason is the first of these that
 |-|-|
 | `it doesn't have v1` | The process lacks OLD, which then needs no file |
 | `it already has v2` | It has NEW, even if that's OLD |
-| `v2 is looser than v1` | Some call would get a milder verdict from NEW. `compare` shows which |
+| `v2 is looser than v1` | Some call would get a milder verdict from NEW. `compare` shows which, unless it gives up |
 | `v2 may be looser than v1, but the search gave up` | No such call was found, but there may be one |
 
 ## Comparing two policies

@@ -84,6 +84,7 @@ timeout 15 "$PROGRAM" run . fleet.trace > out
 
 # Nor must they be if no process ever has the revision, so that its file is read for every refusal.
 awk 'BEGIN { print "start p\nattach p revised"
-             for (n = 0; n < 20000; n++) print "fork p w" n "\nreplace w" n, "revised ioctl" }' > refused.trace
+             for (n = 0; n < 20000; n++) print "fork p w" n "\nreplace w" n, "revised ioctl"
+           }' > refused.trace
 timeout 15 "$PROGRAM" run . refused.trace > out
 [ "$(grep -c ': replace refused: ioctl is looser than revised$' out)" = 20000 ]

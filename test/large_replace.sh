@@ -54,7 +54,8 @@ awk 'function draw(n) { seed = seed * 16807 % 2147483647; return int(seed / 7) %
                printf "%s %s", verdicts[1 + draw(7)], draw(5) ? draw(300) : "any"
                count = 2 + draw(2)
                for (k = 0; k < count; k++)
-                 printf " %s arg%d & %d %s 0", k ? "and" : "if", draw(4), 2 ^ draw(16), draw(2) ? "==" : "!="
+                 printf " %s arg%d & %d %s 0", k ? "and" : "if", draw(4), 2 ^ draw(16),
+                        draw(2) ? "==" : "!="
                print ""
              } }' | cat - default > flags.policy
 grep -v '^allow' flags.policy > fewer_flags.policy
