@@ -73,6 +73,25 @@ test "without the bitmap, the commonest calls go first in the graph" with scenar
   })
 }
 
+test "the first number after errno is its code, and not a call" with scenarios {
+  with_tool(() => {
+    write_file("p.policy", "errno 59 322\ndefault allow\n")
+    write_file("p.sample", "59 x3\n322\n")
+    expect run_command("build p.policy p.sample --graph --no-bitmap") == printed("""
+      graph: 1 node, at most 1 comparison deep
+      bitmap: 0 calls
+
+      call  verdict   count  comparisons
+        59  allow         3         1.00
+       322  errno 59      1         1.00
+      calls: 4, refused: 1, comparisons per call: 1.00
+
+      start at #1
+      #1: if call == 322 then errno 59 else allow
+      """)
+  })
+}
+
 test "the sample may be missing, empty or vast" with scenarios {
   with_tool(() => {
     write_file("p", "default trap")
@@ -294,6 +313,60 @@ test "a byte-order mark, a page break and spare CRs at a line's end do no harm" 
     write_file("p.sample", "\u{feff}1\r\r\n\u{c}2\r")
     expect run_trace("start a\nattach a p\ncall a 1\ncall a 2").stdout.lines()[..2]
       == ["line 3: a: call 1: log", "line 4: a: call 2: log"]
+  })
+}
+
+test "each kind of file may have a byte-order mark, CR LF and no last break" with scenarios {
+  with_tool(() => {
+    io.make_folders("p")
+    write_file("p/v.policy", "\u{feff}allow 0-1024\r\n\r\ndefault trap")
+    write_file("p/v.sample", "\u{feff}1023 x3\r\n1024 x2\r\n1025")
+    expect run_command("build p/v.policy p/v.sample") == printed("""
+      graph: 1 node, at most 1 comparison deep
+      bitmap: 1,024 calls
+
+      call  verdict  count  comparisons
+      1023  allow        3         0.00
+      1024  allow        2         1.00
+      1025  trap         1         1.00
+      calls: 6, refused: 1, comparisons per call: 0.50
+      """)
+
+    write_file(
+      "t.trace",
+      "\u{feff}start w\r\nattach w v\r\n\r\ncall w 1023\r\ncall w 1025\r\ncall w 1024",
+    )
+    expect run_command("run p t.trace") == printed("""
+      line 5: w: call 1025: trap
+      process  state    filters  calls  refused  skipped  comparisons
+      w        running        1      3        1        0         0.67
+      calls: 3, refused: 1, comparisons per call: 0.67
+      """)
+  })
+}
+
+test "run reports a mistake in a policy before a sample that can't be read" with scenarios {
+  with_tool(() => {
+    io.make_folders("p/v.sample")
+    write_file("p/v.policy", "kill 101\nkill 5")
+    write_file("t.trace", "start w\nattach w v\n")
+    expect run_command("run p t.trace") == refused("p/v.policy: the policy has no default")
+    write_file("p/v.policy", "default kill")
+    expect run_command("run p t.trace") == refused("p/v.sample: it's a folder")
+  })
+}
+
+test "a bare CR in a replacement's sample stops the run, and is placed in that file"
+    with scenarios {
+  with_tool(() => {
+    write_file("v1.policy", "default log\n")
+    write_file("v2.policy", "default kill\n")
+    write_file("v2.sample", "0 x5\r\n\r\n# writes\r1 x5\n")
+    expect run_trace("start w\nattach w v1\ncall w 59\nreplace w v1 v2\ncall w 59\n")
+      == CommandResult {
+        ..refused("./v2.sample:3: there's a line break here that isn't LF or CR LF"),
+        stdout: "line 3: w: call 59: log\n",
+      }
   })
 }
 
@@ -523,6 +596,35 @@ test "run enforces inherited filters, and skips what a killed process would have
       worker   killed           2      4        3        1         2.75
       ghost    never ran        -      0        0        1            -
       calls: 6, refused: 3, comparisons per call: 1.83
+      """)
+  })
+}
+
+test "a policy that's attached twice counts once, and a child gets no later one" with scenarios {
+  with_tool(() => {
+    write_file("a.policy", "default errno 1\n")
+    write_file("b.policy", "trap 7\ndefault log\n")
+    write_file("c.policy", "default kill\n")
+    trace = """
+      start w
+      attach w a
+      attach w b
+      attach w a
+      fork w x
+      attach w c
+      call w 7
+      call x 7
+      call x 8
+      exit x
+      """
+    expect run_trace(trace) == printed("""
+      line 7: w: call 7: kill
+      line 8: x: call 7: trap
+      line 9: x: call 8: errno 1
+      process  state   filters  calls  refused  skipped  comparisons
+      w        killed        3      1        1        0         1.00
+      x        exited        2      2        2        0         1.00
+      calls: 3, refused: 3, comparisons per call: 1.00
       """)
   })
 }
@@ -763,6 +865,35 @@ test "a replacement keeps its place among the filters" with scenarios {
       process  state    filters  calls  refused  skipped  comparisons
       web      running        2      4        3        0         3.75
       calls: 4, refused: 3, comparisons per call: 3.75
+      """)
+  })
+}
+
+test "a replacement's errno wins over later filters', and OLD can be attached again"
+    with scenarios {
+  with_tool(() => {
+    write_file("v1.policy", "default allow\n")
+    write_file("job.policy", "errno 1 5\ndefault allow\n")
+    write_file("v2.policy", "errno 13 5\ndefault allow\n")
+    trace = """
+      start w
+      attach w v1
+      attach w job
+      fork w x
+      replace x v1 v2
+      replace x v2 v1
+      attach x v1
+      call x 5
+      call w 5
+      """
+    expect run_trace(trace) == printed("""
+      line 6: x: replace refused: v1 is looser than v2
+      line 8: x: call 5: errno 13
+      line 9: w: call 5: errno 1
+      process  state    filters  calls  refused  skipped  comparisons
+      w        running        2      1        1        0         1.00
+      x        running        3      1        1        0         2.00
+      calls: 2, refused: 2, comparisons per call: 1.50
       """)
   })
 }
@@ -1310,6 +1441,21 @@ test "an empty sample still adds its counts" with scenarios {
       stricter for 7: allow (line 3) -> trap (line 3), example 7 0x0 0x0 0x0 0x0 0x0 0x1f, sampled 0
       looser: 2, stricter: 3, different: 0
       sampled: 0, changed: 0
+      """)
+  })
+}
+
+test "a change to the highest call number is found, and counted past 64 bits" with scenarios {
+  with_tool(() => {
+    write_file("old.policy", "kill 4294967295 if arg5 == 0xffffffffffffffff\ndefault log\n")
+    write_file("new.policy", "default trap\n")
+    vast = "4294967295 0 0 0 0 0 0xffffffffffffffff x9223372036854775807\n"
+    write_file("p.sample", "{vast}{vast}0 x2\n")
+    expect run_command("compare old.policy new.policy p.sample") == objected("""
+      looser for 4294967295: kill (line 1) -> trap (line 1), example 4294967295 0x0 0x0 0x0 0x0 0x0 0xffffffffffffffff, sampled 18446744073709551614
+      stricter for 0-4294967295: log (line 2) -> trap (line 1), example 0, sampled 2
+      looser: 1, stricter: 1, different: 0
+      sampled: 18446744073709551616, changed: 18446744073709551616
       """)
   })
 }
