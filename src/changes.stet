@@ -30,6 +30,10 @@ pub spec fn is_milder(now: Verdict, was: Verdict) -> Bool {
   }
 }
 
+pub spec fn is_looser(change: Change?) -> Bool {
+  change is some(each) and is_milder(each.after.verdict, each.before.verdict)
+}
+
 // Whether every verdict of the new rules is `kill`, or they differ from the old ones only by a last
 // rule, which is the default, that's no milder. The lines' numbers don't matter.
 pub spec fn is_lockdown(before: [Rule], after: [Rule]) -> Bool {

@@ -1,6 +1,7 @@
-// Finds every change between two policies, a piece of the call numbers at a time.
+// Finds the changes between two policies, a piece of the call numbers at a time.
 import ./calls { Call, max_number }
 import ./changes { Change, change_of, is_milder }
+import ./goal { Goal }
 import ./pairs { Finder, Findings }
 import ./pieces { numbers_are_irrelevant }
 import ./reach { default_effort }
@@ -11,17 +12,23 @@ import ./spans { Spans }
 // The numbers of the calls that a change is for, and the least of those calls.
 pub data Extent { numbers: Spans, example: Call }
 
-// `unsettled` has the numbers for which the search gave up.
+// `unsettled` has the numbers for which the search gave up, or stopped because its goal was met.
 pub data Comparison { changes: Map<Change, Extent>, unsettled: Spans }
 
 spec fn Comparison.lists(self, change: Change, number: u32) -> Bool {
   @changes.get(change) is some(extent) and extent.numbers.has(number)
 }
 
-pub fn Comparison.new(before: Policy, after: Policy, effort: Size = default_effort) -> Comparison {
-  // A call whose verdict differs is listed under its two lines, unless its number is unsettled.
+pub fn Comparison.new(
+  before: Policy,
+  after: Policy,
+  effort: Size = default_effort,
+  goal: Goal = :every_change,
+) -> Comparison {
+  // A call whose change is sought is listed under its two lines, unless its number is unsettled.
   claim every call: Call {
-    if change_of(first_match(before.rules, call), first_match(after.rules, call)) is some(change) {
+    if change_of(first_match(before.rules, call), first_match(after.rules, call)) is some(change)
+        and goal.includes(change) {
       result.lists(change, call.number) or result.unsettled.has(call.number)
     }
   }
@@ -42,7 +49,9 @@ pub fn Comparison.new(before: Policy, after: Policy, effort: Size = default_effo
       == change
   }
 
-  var comparison = Comparison { changes: Map(), unsettled: Spans() }, finder = Finder(effort)
+  claim every change, _ in result.changes { goal.includes(change) }
+
+  var comparison = Comparison { changes: Map(), unsettled: Spans() }, finder = Finder(goal, effort)
   comparison.add_pieces(
     Sides { before: before.rules, after: after.rules },
     0,
@@ -82,7 +91,9 @@ fn Comparison.add_pieces(edit self, candidates: Sides, first: u32, last: u32, ed
   proved require first <= last
   claim @keeps(old self)
   claim every call: Call {
-    if first <= call.number <= last and candidates.change_for(call) is some(change) {
+    if first <= call.number <= last
+        and candidates.change_for(call) is some(change)
+        and finder.goal.includes(change) {
       @lists(change, call.number) or @unsettled.has(call.number)
     }
   }
@@ -100,6 +111,12 @@ fn Comparison.add_pieces(edit self, candidates: Sides, first: u32, last: u32, ed
       or (first <= extent.example.number <= last
         and candidates.change_for(extent.example) == change)
   }
+
+  claim finder.goal == old finder.goal
+  claim every change, _ in @changes { (old @changes).has(change) or finder.goal.includes(change) }
+
+  // Only an example stops this. One is still worth finding after giving up on a lower number.
+  if finder.goal.stops_at_first and not @changes.is_empty() { return @unsettled.add(first, last) }
 
   sides = candidates.within(first, last)
   if sides.boundary(first, last) is some(boundary) {

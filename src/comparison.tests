@@ -87,3 +87,13 @@ test "a comparison that isn't settled doesn't pass, even with no changes" {
   hurried = Comparison(before, after, effort: 100)
   expect hurried.changes.is_empty() and not hurried.passes()
 }
+
+test "a search for one looser call passes over other changes, and stops at the first" {
+  before = parse_policy("allow 1\nerrno 1 2\nkill 3 if arg0 == 7\nkill 3 4\ndefault trap")
+  after = parse_policy("log 1 3 4\nerrno 2 2\ndefault trap")
+  expect Comparison(before, after).changes.size == 4
+
+  comparison = Comparison(before, after, goal: :one_looser_call)
+  expect comparison.changes.map((change, _) => change.before.line) == [3]
+  expect "{comparison.unsettled}" == "3-4294967295"
+}

@@ -12,20 +12,46 @@ import ./words { LineError }
 
 pub data BadInput { message: Text }
 
+// A file of lines, which are split at LF and come without any byte-order mark. The CR of a CR LF
+// may be left on a line, where it counts as a blank.
+pub trait Input {
+  name(self) -> Text
+  split<E>(self, handle: fn([u8]) fails E) fails E | io.Error
+}
+
+// A file that's read a piece at a time, since it may be huge, or a pipe that's still being written.
+pub type Stream { path: Path }
+
+pub fn Stream.new(take path: Path) -> Stream { Stream { path } }
+
+pub Stream is Input {
+  fn name(self) -> Text { "{@path}" }
+
+  // The reader drops a byte-order mark itself.
+  fn split<E>(self, handle: fn([u8]) fails E) { io.reader(@path).each_line(handle) }
+}
+
+// What a file held when it was read.
+data Snapshot { file: Text, bytes: List<u8> }
+
+Snapshot is Input {
+  fn name(self) -> Text { @file }
+
+  fn split<E>(self, handle: fn([u8]) fails E) {
+    for text in (@bytes.strip_prefix("\u{feff}") else @bytes).split('\n') { handle(text) }
+  }
+}
+
 // Passes `handle` each line and its number.
-pub fn each_line<E>(path: Path, handle: fn(Int, [u8]) fails LineError | E) {
+pub fn each_line<E>(input: any Input, handle: fn(Int, [u8]) fails LineError | E) {
   var line = 0
-  io.reader(path).each_line(text => {
+  input.split(text => {
     line += 1
     check_breaks(text)
     handle(line, text)
   }) catch LineError(e) {
-    fail mistake_at("{path}", line, e)
+    fail BadInput { message: "{input.name()}:{line}: {e.message}" }
   }
-}
-
-fn mistake_at(file: Str, line: Int, error: LineError) -> BadInput {
-  BadInput { message: "{file}:{line}: {error.message}" }
 }
 
 const ascii_breaks = ascii_set("\r\u{b}\u{c}")
@@ -40,42 +66,16 @@ fn check_breaks(line: [u8]) {
   }
 }
 
-pub fn read_policy(path: Path) -> Policy {
+pub fn read_policy(input: any Input) -> Policy {
   var reader = PolicyReader()
-  each_line(path, (line, text) => reader.add_line(line, text))
-  finish_policy(reader, "{path}")
+  each_line(input, (line, text) => reader.add_line(line, text))
+  reader.finish() else fail BadInput { message: "{input.name()}: the policy has no default" }
 }
 
-fn finish_policy(take reader: PolicyReader, file: Str) -> Policy {
-  reader.finish() else fail BadInput { message: "{file}: the policy has no default" }
-}
-
-pub fn read_sample(path: Path) -> List<Seen> {
+pub fn read_sample(input: any Input) -> List<Seen> {
   var sample = List<Seen>()
-  each_line(path, (_, text) => if parse_seen(text) is some(seen) { sample.push(seen) })
+  each_line(input, (_, text) => if parse_seen(text) is some(seen) { sample.push(seen) })
   sample
-}
-
-// What a file held when it was read.
-data Snapshot { file: Text, bytes: List<u8> }
-
-fn Snapshot.each_line(self, handle: fn(Int, [u8]) fails LineError) {
-  var line = 0
-  for text in (@bytes.strip_prefix("\u{feff}") else @bytes).split('\n') {
-    line += 1
-    {
-      check_breaks(text)
-      handle(line, text)
-    } catch e {
-      fail mistake_at(@file, line, e)
-    }
-  }
-}
-
-fn Snapshot.to_policy(self) -> Policy {
-  var reader = PolicyReader()
-  @each_line((line, text) => reader.add_line(line, text))
-  finish_policy(reader, @file)
 }
 
 // A policy's file and its sample's. Comparing their bytes is the only sure way to see an edit,
@@ -83,10 +83,7 @@ fn Snapshot.to_policy(self) -> Policy {
 pub data Source { policy: Snapshot, sample: Snapshot }
 
 pub fn Source.to_filter(self, has_bitmap: Bool) -> Filter {
-  policy = @policy.to_policy()
-  var sample = List<Seen>()
-  @sample.each_line((_, text) => if parse_seen(text) is some(seen) { sample.push(seen) })
-  Filter(policy, sample, has_bitmap)
+  Filter(read_policy(@policy), read_sample(@sample), has_bitmap)
 }
 
 // Reads NAME.policy, and NAME.sample if there is one.
@@ -97,7 +94,7 @@ pub fn read_named(folder: Path, name: Str) -> Source {
       return Source { policy, sample: Snapshot { file: "", bytes: [] } }
     }
 
-    _ = policy.to_policy()  // A mistake in the policy is reported first.
+    _ = read_policy(policy)  // A mistake in the policy is reported first.
     fail e
   }
 

@@ -1,11 +1,12 @@
 import random
 import ./calls { Verdict }
-import ./comparison { Comparison }
 import ./fixtures { deciding_rule, edit_value_list, plain_loosens, random_crowded_policy }
 import ./fixtures {
   random_conditions, random_edit, random_policy, random_value_list, random_verdict,
 }
 import ./fixtures { parse_policy, pigeonhole_policy, random_wide_policy, value_list_args }
+import ./fixtures { calls_near_rules }
+import ./rules { Rule }
 
 fn drawn_policy(edit rng: random.Rng, is_crowded: Bool) -> Policy {
   if is_crowded { random_crowded_policy(edit rng) } else { random_policy(edit rng) }
@@ -78,6 +79,14 @@ test "it agrees with compare on policies that use the whole format" (seed: u64) 
   loosening = find_loosening(before, after)
   expect (loosening is :absent) == comparison.passes()
   expect (loosening is :found(_)) == comparison.finds_looser()
+
+  // The two share their search, so the answer is also tried against the rules.
+  if loosening is :found(call) {
+    expect is_looser_for(before, after, call)
+  } else {
+    calls = calls_near_rules(edit rng, before) + calls_near_rules(edit rng, after)
+    expect not calls.any(call => is_looser_for(before, after, call))
+  }
 }
 
 test "the usual ways to tighten a policy need no search" (seed: u64, is_crowded: Bool) {

@@ -6,7 +6,7 @@ import ./comparison { Comparison }
 import ./events { parse_event }
 import ./filter { Filter }
 import ./impact { Impact }
-import ./inputs { BadInput, each_line, read_named, read_policy, read_sample }
+import ./inputs { BadInput, Stream, each_line, read_named, read_policy, read_sample }
 import ./kernel { Objection }
 import ./report
 import ./sample { Seen }
@@ -66,8 +66,13 @@ fn main() -> u8 {
 }
 
 fn build(options: Build, has_bitmap: Bool) {
-  policy = read_policy(options.policy.path())
-  sample = if options.sample is some(file) { read_sample(file.path()) } else { List<Seen>() }
+  policy = read_policy(Stream(options.policy.path()))
+  sample = if options.sample is some(file) {
+    read_sample(Stream(file.path()))
+  } else {
+    List<Seen>()
+  }
+
   filter = Filter(policy, sample, has_bitmap)
 
   var sections = List<Text>()
@@ -80,7 +85,7 @@ fn build(options: Build, has_bitmap: Bool) {
 fn run(options: Run, has_bitmap: Bool) {
   var simulation = Simulation(has_bitmap)
   io.with_stdout(add => {
-    each_line(options.trace.path(), (line, text) => {
+    each_line(Stream(options.trace.path()), (line, text) => {
       event = parse_event(text) else return
       outcome =
         simulation.play(event, name => read_named(options.policies.path(), name)) else return
@@ -108,9 +113,9 @@ fn describe_objection(objection: Objection, outgoing: Str, incoming: Str) -> Tex
 
 // Returns whether the new policy passes.
 fn compare(options: Compare) -> Bool {
-  before = read_policy(options.before.path())
-  after = read_policy(options.after.path())
-  impact = options.sample.map(file => Impact(before, after, read_sample(file.path())))
+  before = read_policy(Stream(options.before.path()))
+  after = read_policy(Stream(options.after.path()))
+  impact = options.sample.map(file => Impact(before, after, read_sample(Stream(file.path()))))
   comparison = Comparison(before, after)
   io.with_stdout(add => add(describe_comparison(comparison, impact)))
   comparison.passes()

@@ -8,7 +8,7 @@ import ./reach { default_effort }
 import ./rules { Policy }
 
 fn findings_for(before: Policy, after: Policy, number: u32, effort: Size) -> Findings {
-  var finder = Finder(effort)
+  var finder = Finder(:every_change, effort)
   sides = Sides {
     before: before.rules.filter(rule => rule.covers(number, number)),
     after: after.rules.filter(rule => rule.covers(number, number)),

@@ -1,6 +1,6 @@
 // The rules of two policies, side by side, as they're narrowed down to fewer and fewer calls.
 import ./calls { Args, Call, arg_count, max_number }
-import ./changes { Change, change_of }
+import ./changes { Change, change_of, is_lockdown, is_looser }
 import ./pieces { middle_boundary, rules_within }
 import ./rules {
   Condition, Rule, all_hold, decide_alike, first_match, first_met, rules_given, weight_of,
@@ -75,6 +75,46 @@ pub fn Sides.are_alike(self) -> Bool {
     if rule.verdict != @after[at].verdict or rule.conditions != @after[at].conditions {
       return false
     }
+  }
+
+  true
+}
+
+// Whether the new rules all kill, or are the old ones with verdicts that are no milder.
+pub fn plainly_tightens(before: [Rule], after: [Rule]) -> Bool {
+  claim every call: Call {
+    if result {
+      not is_looser(change_of(first_match(before, call), first_match(after, call)))
+    }
+  }
+
+  claim every args: Args {
+    if result {
+      not is_looser(change_of(first_met(before, args), first_met(after, args)))
+    }
+  }
+
+  claim if is_lockdown(before, after) { result }
+
+  if after.all(rule => rule.verdict is :kill) { return true }
+  if before.size != after.size { return false }
+  for at, was in before {
+    invariant every call: Call {
+      not is_looser(change_of(first_match(before[..at], call), first_match(after[..at], call)))
+        and (first_match(before[..at], call) is none) == (first_match(after[..at], call) is none)
+    }
+
+    invariant every args: Args {
+      not is_looser(change_of(first_met(before[..at], args), first_met(after[..at], args)))
+        and (first_met(before[..at], args) is none) == (first_met(after[..at], args) is none)
+    }
+
+    now = after[at]
+    if now.first != was.first or now.last != was.last or now.conditions != was.conditions {
+      return false
+    }
+
+    if now.verdict.strictness() < was.verdict.strictness() { return false }
   }
 
   true
