@@ -78,24 +78,33 @@ pub fn read_sample(input: any Input) -> List<Seen> {
   sample
 }
 
+// A failure to read the sample is held back, since a mistake in the policy is reported first.
+type SampleFile = absent | present(Snapshot) | unreadable(BadInput)
+
 // A policy's file and its sample's. Comparing their bytes is the only sure way to see an edit,
 // which may keep a file's size and time, and it's far quicker than parsing them.
-pub data Source { policy: Snapshot, sample: Snapshot }
+pub data Source { policy: Snapshot, sample: SampleFile }
 
 pub fn Source.to_filter(self, has_bitmap: Bool) -> Filter {
-  Filter(read_policy(@policy), read_sample(@sample), has_bitmap)
+  policy = read_policy(@policy)
+  sample = match @sample {
+    :absent => List<Seen>()
+    :present(snapshot) => read_sample(snapshot)
+    :unreadable(failure) => fail failure
+  }
+
+  Filter(policy, sample, has_bitmap)
 }
 
 // Reads NAME.policy, and NAME.sample if there is one.
 pub fn read_named(folder: Path, name: Str) -> Source {
   policy = read_inside(folder, "{name}.policy")
-  sample = read_inside(folder, "{name}.sample") catch e {
-    if e is io.Error { reason: :missing, .. } {
-      return Source { policy, sample: Snapshot { file: "", bytes: [] } }
+  sample = SampleFile.present(read_inside(folder, "{name}.sample")) catch e {
+    match e {
+      io.Error { reason: :missing, .. } => SampleFile.absent
+      io.Error(failure) => :unreadable(BadInput { message: failure.unquoted() })
+      BadInput(failure) => :unreadable(failure)
     }
-
-    _ = read_policy(policy)  // A mistake in the policy is reported first.
-    fail e
   }
 
   Source { policy, sample }
