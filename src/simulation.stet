@@ -20,15 +20,18 @@ type Member {
   skipped_calls: Int = 0,
 }
 
+// A policy is a draft until some process has had it. A draft keeps its files as last read, so that
+// an unchanged revision is built and compared only once, however often it's refused.
+type Status = draft(Source) | fixed
+
+// What a policy's name means.
+type Meaning { filter: FilterId, status: Status }
+
 pub type Simulation {
   has_bitmap: Bool,
   kernel: Kernel = Kernel(),
   members: Map<Text, Member> = Map(),
-  policies: Map<Text, FilterId> = Map(),
-
-  // The files, as last read, of the policies that no process has had yet. With these, an unchanged
-  // revision is built and compared only once, however often it's refused.
-  drafts: Map<Text, Source> = Map(),
+  policies: Map<Text, Meaning> = Map(),
 }
   // Each name has a process of its own, and each policy a filter of its own.
   claim every name, member in @members {
@@ -38,12 +41,14 @@ pub type Simulation {
     }
   }
 
-  claim every name, id in @policies {
-    Int(id) < @kernel.filters.size
-      and every other, each in @policies { other == name or each != id }
+  claim every name, meaning in @policies {
+    Int(meaning.filter) < @kernel.filters.size
+      and every other, each in @policies { other == name or each.filter != meaning.filter }
   }
 
-  claim every name, source in @drafts { @is_made_from(name, source) }
+  claim every name, meaning in @policies {
+    if meaning.status is :draft(source) { @is_made_from(name, source) }
+  }
 
   // A name always means the same process, which sheds no filter and isn't revived.
   claim every method {
@@ -60,8 +65,8 @@ pub type Simulation {
 
   // Once a policy's name is fixed it always means the same filter, and no filter is ever changed.
   claim every method {
-    (every name, id in old @policies {
-      if (old self).is_fixed(name) { @is_fixed(name) and @policies[name] == id }
+    (every name, meaning in old @policies {
+      if meaning.status is :fixed { @policies.get(name) == meaning }
     })
       and (old self).kernel.filters.size <= @kernel.filters.size
       and every at, filter in (old self).kernel.filters { identical(@kernel.filters[at], filter) }
@@ -80,11 +85,11 @@ spec fn Simulation.running_with(self, name: Str) -> [FilterId]? {
 
 // Whether a policy's name keeps its meaning, whatever becomes of its files.
 spec fn Simulation.is_fixed(self, policy: Str) -> Bool {
-  @policies.has(policy) and not @drafts.has(policy)
+  @policies.get(policy) is some(meaning) and meaning.status is :fixed
 }
 
 spec fn Simulation.is_made_from(self, policy: Str, source: Source) -> Bool {
-  @policies.get(policy) is some(id)
+  @policies.get(policy)?.filter is some(id)
     and Int(id) < @kernel.filters.size
     and source.to_filter(@has_bitmap) returns filter
     and identical(@kernel.filters[id], filter)
@@ -110,10 +115,10 @@ spec fn Simulation.has_played(self, event: Event, before: Simulation, result: Ou
   match event.action {
     :start => false
     :attach(policy) => result is none
-      and @policies.get(policy) is some(id)
+      and @policies.get(policy)?.filter is some(id)
       and @running_with(name) == if filters.has(id) { filters } else { filters + [id] }
-    :replace(outgoing, incoming) => @policies.get(incoming) is some(id) and {
-      place = filters.find_where(each => each == @policies.get(outgoing))
+    :replace(outgoing, incoming) => @policies.get(incoming)?.filter is some(id) and {
+      place = filters.find_where(each => each == @policies.get(outgoing)?.filter)
       match result {
         none => place is some(at)
           and not filters.has(id)
@@ -192,7 +197,7 @@ pub fn Simulation.play<E>(edit self, event: Event, load: fn(Str) -> Source fails
       pid = @running_pid(event.process)
       filter = @filter_named(policy, load)
       @kernel.attach(try pid, filter)
-      _ = @drafts.swap_remove(policy)
+      @fix_name(policy)
     }
     :replace(outgoing, incoming) => {
       pid = @running_pid(event.process)
@@ -200,12 +205,12 @@ pub fn Simulation.play<E>(edit self, event: Event, load: fn(Str) -> Source fails
       running = try pid
 
       // No process can have a policy that was never loaded.
-      replaced = @policies.get(outgoing) else return :refused(:lacks_old)
+      replaced = @policies.get(outgoing)?.filter else return :refused(:lacks_old)
       if @kernel.replace(running, replaced, filter) is some(objection) {
         return :refused(objection)
       }
 
-      _ = @drafts.swap_remove(incoming)
+      @fix_name(incoming)
     }
     :fork(child) => {
       parent = @running_pid(event.process)
@@ -223,19 +228,33 @@ pub fn Simulation.play<E>(edit self, event: Event, load: fn(Str) -> Source fails
 fn Simulation.filter_named<E>(edit self, policy: Str, load: fn(Str) -> Source fails E) -> FilterId {
   claim identical(@members, old @members) and @kernel.processes == (old self).kernel.processes
   claim every other: Text { @is_fixed(other) == (old self).is_fixed(other) }
-  claim if succeeds { @policies.get(policy) == result }
+  claim if succeeds { @policies.get(policy)?.filter == result }
   claim if succeeds and not @is_fixed(policy) {
-    last load_source(policy) returned source and @drafts.get(policy) == source
+    last load_source(policy) returned source and @policies.get(policy)?.status == :draft(source)
   }
 
-  if @policies.get(policy) is some(fixed) and not @drafts.has(policy) { return fixed }
+  known: read Meaning? = @policies.get(policy)
+  if known is some(meaning) and meaning.status is :fixed { return meaning.filter }
 
   source = load_source(policy, load)
-  if @drafts.get(policy) is some(draft) and draft == source { return @policies[policy] }
+  if known is some(meaning) and meaning.status is :draft(earlier) and earlier == source {
+    return meaning.filter
+  }
+
   filter = @kernel.load(source.to_filter(@has_bitmap))
-  @policies[policy] = filter
-  @drafts[policy] = source
+  @policies[policy] = Meaning { filter, status: :draft(source) }
   filter
+}
+
+// A process has just got the policy, so its files are never read again.
+fn Simulation.fix_name(edit self, policy: Str) {
+  claim identical(@members, old @members) and identical(@kernel, old @kernel)
+  claim every other: Text {
+    @is_fixed(other) == (other == policy or (old self).is_fixed(other))
+      and @policies.get(other)?.filter == (old @policies).get(other)?.filter
+  }
+
+  @policies[policy].status = :fixed
 }
 
 // A claim can't name a closure's calls, but it can name this function's.
