@@ -7,8 +7,8 @@ import ./events { parse_event }
 import ./filter { Filter }
 import ./impact { Impact }
 import ./inputs { BadInput, Stream, each_line, read_named, read_policy, read_sample }
-import ./kernel { Objection }
 import ./report
+import ./run_report { describe_outcome, describe_processes }
 import ./sample { Seen }
 import ./simulation { Simulation }
 
@@ -90,25 +90,11 @@ fn run(options: Run, has_bitmap: Bool) {
       outcome =
         simulation.play(event, name => read_named(options.policies.path(), name)) else return
 
-      if outcome is :decided(verdict) and verdict is not :allow and event.action is :call(call) {
-        add("line {line}: {event.process}: call {call.number}: {verdict}\n")
-      } else if outcome is :refused(objection) and event.action is :replace(outgoing, incoming) {
-        reason = describe_objection(objection, outgoing, incoming)
-        add("line {line}: {event.process}: replace refused: {reason}\n")
-      }
+      if describe_outcome(line, event, outcome) is some(message) { add(message) }
     })
 
-    add(simulation.summary())
+    add(describe_processes(simulation))
   })
-}
-
-fn describe_objection(objection: Objection, outgoing: Str, incoming: Str) -> Text {
-  match objection {
-    :lacks_old => "it doesn't have {outgoing}"
-    :has_new => "it already has {incoming}"
-    :looser => "{incoming} is looser than {outgoing}"
-    :unsettled => "{incoming} may be looser than {outgoing}, but the search gave up"
-  }
 }
 
 // Returns whether the new policy passes.

@@ -2,7 +2,6 @@
 //
 // A trace says what its processes would do if nothing stopped them. So once one is killed, the rest
 // of its events are skipped, along with those of the children that it never got to fork.
-import unicode
 import ./calls { Call, Verdict }
 import ./events { Action, Event }
 import ./inputs { Source }
@@ -13,11 +12,11 @@ import ./words { LineError }
 // What came of an event: a call that was made has a verdict, and a replacement may be refused.
 pub type Outcome = decided(Verdict) | refused(Objection)
 
-type Member {
-  pid: Pid?,  // none if its parent was killed before the fork
+pub type Member {
+  pub readonly pid: Pid?,  // none if its parent was killed before the fork
   has_exited: Bool = false,
-  tally: Tally = Tally {},
-  skipped_calls: Int = 0,
+  pub readonly tally: Tally = Tally {},
+  pub readonly skipped_calls: Int = 0,
 }
 
 // A policy is a draft until some process has had it. A draft keeps its files as last read, so that
@@ -29,8 +28,8 @@ type Meaning { filter: FilterId, status: Status }
 
 pub type Simulation {
   has_bitmap: Bool,
-  kernel: Kernel = Kernel(),
-  members: Map<Text, Member> = Map(),
+  pub readonly kernel: Kernel = Kernel(),
+  pub readonly members: Map<Text, Member> = Map(),
   policies: Map<Text, Meaning> = Map(),
 }
   // Each name has a process of its own, and each policy a filter of its own.
@@ -295,26 +294,4 @@ fn find_member(edit members: Map<Text, Member>, name: Str) -> edit Member fails 
   edit member = members.get(name) else fail LineError { message: "there's no process named {name}" }
   if member.has_exited { fail LineError { message: "{name} has already exited" } }
   member
-}
-
-pub fn Simulation.summary(self) -> Text {
-  var rows: List<List<Text>> = [
-    ["process", "state", "filters", "calls", "refused", "skipped", "comparisons"],
-  ]
-  var total = Tally {}
-  for name, member in @members {
-    var row: List<Text> = [name, "never ran", "-"]
-    if member.pid is some(pid) {
-      process = @kernel.processes[pid]
-      row = [name, process.state.name, "{process.filters.size}"]
-    }
-
-    tally = member.tally
-    row.append(["{tally.calls}", "{tally.refused}", "{member.skipped_calls}", tally.average()])
-    rows.push(row)
-    total.add(tally)
-  }
-
-  unicode.format_table(rows, [:left, :left, :right, :right, :right, :right, :right])
-    + total.summary()
 }

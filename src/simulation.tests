@@ -5,6 +5,7 @@ import system { FakeDisk }
 import ./events { parse_event }
 import ./fixtures { random_revisions }
 import ./inputs { BadInput, read_named }
+import ./run_report { describe_outcome }
 import ./traces { policy_names, random_trace }
 import ./writing { write_policy }
 
@@ -12,23 +13,15 @@ with Fs, Disk, FileInfo, FileControl = FakeDisk.new()
 
 fn write_file(name: Str, text: Str) { Fs.files["p/{name}"] = copy text.bytes }
 
-// Returns what run would report, after the line's number.
-fn Simulation.play_line(edit self, line: Str) -> Text? {
-  event = try parse_event(line)
-  outcome = try @play(event, name => read_named("p", name))
+// Returns what run would print for this line of a trace.
+fn Simulation.play_line(edit self, text: Str, line: Int = 1) -> Text? {
+  event = try parse_event(text)
+  describe_outcome(line, event, try @play(event, name => read_named("p", name)))
+}
 
-  match (outcome, event.action) {
-    (:decided(:allow), _) => none
-    (:decided(verdict), :call(call)) => "{event.process}: call {call.number}: {verdict}"
-    (:refused(objection), :replace(was, now)) => "{event.process}: replace refused: "
-      + match objection {
-        :lacks_old => "it doesn't have {was}"
-        :has_new => "it already has {now}"
-        :looser => "{now} is looser than {was}"
-        :unsettled => panic("the search gave up")
-      }
-    else => panic("the outcome doesn't suit the event")
-  }
+fn Simulation.expect_looser(edit self, name: Str) {
+  expect @play_line("replace w v1 {name}")
+    == "line 1: w: replace refused: {name} is looser than v1\n"
 }
 
 test "each event uses a policy's file as it is then, until a process has had it" (seed: u64) {
@@ -43,10 +36,10 @@ test "each event uses a policy's file as it is then, until a process has had it"
       if each.after_line == at { write_file("{each.name}.policy", texts[each.policy]) }
     }
 
-    if simulation.play_line(line) is some(report) { reports.push("line {at + 1}: {report}") }
+    if simulation.play_line(line, at + 1) is some(report) { reports.push(report) }
   }
 
-  expect reports == trace.reports
+  expect reports == trace.reports.map(report => "{report}\n")
 }
 
 test "a refused revision is built again only when its files change" {
@@ -55,16 +48,14 @@ test "a refused revision is built again only when its files change" {
   for name in ["v2", "v3"] { write_file("{name}.policy", "default allow") }
   for line in ["start w", "attach w v1"] { expect simulation.play_line(line) is none }
   for _ in 0..3 {
-    for name in ["v2", "v3"] {
-      expect simulation.play_line("replace w v1 {name}") is not none
-    }
+    for name in ["v2", "v3"] { simulation.expect_looser(name) }
   }
 
   expect simulation.kernel.filters.size == 3
 
   (file, text) = each(("v2.policy", "log 1\ndefault allow"), ("v2.sample", "1"))
   write_file(file, text)
-  for _ in 0..3 { expect simulation.play_line("replace w v1 v2") is not none }
+  for _ in 0..3 { simulation.expect_looser("v2") }
   expect simulation.kernel.filters.size == 4
 }
 
