@@ -1,5 +1,5 @@
-// A slow model of what compare prints, which tries every call of the small world in order. It's
-// written from the ticket, and shares no logic with the program.
+// A slow model of what compare prints, which tries every call of the small world in order. It
+// shares no logic with the program.
 import ./calls { Call }
 import ./changes { Change }
 import ./fixtures { plain_change, small_world_args, small_world_numbers }

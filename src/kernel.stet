@@ -201,6 +201,10 @@ pub fn Kernel.replace(edit self, pid: Pid, outgoing: FilterId, incoming: FilterI
   if objection is not none { return objection }
 
   process.filters[at] = incoming
+
+  // The calls that `outgoing` took out of this bitmap needn't be put back. `incoming` is as strict,
+  // so it always allows a call only if `outgoing` did. If a search gave up and left such a call
+  // out, each filter's own bitmap still answers it with no comparisons.
   process.always_allowed.intersect(@filters[incoming].always_allowed)
   none
 }

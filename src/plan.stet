@@ -21,6 +21,10 @@ type LineReach = Map<(Int, Reach), Spans>
 // Sifting is only a shortcut, so it mustn't spend what the pieces' own searches need.
 data Budgets { pieces: Budget, sifting: Budget }
 
+// What sifting gives up on is searched for again in each piece, so the effort that it spent there
+// is wasted. With a quarter as much as the pieces have, it adds little to a hard policy's time.
+const sifting_effort_divisor = 4
+
 pub type Plan { pub readonly switches: Switches, pub readonly root: Target, lines: LineReach }
 
 pub fn Plan.new(policy: Policy, effort: Size = default_effort) -> Plan {
@@ -31,7 +35,7 @@ pub fn Plan.new(policy: Policy, effort: Size = default_effort) -> Plan {
   }
 
   var switches = Switches(), arms = List<Arm>(), lines = LineReach()
-  var budgets = Budgets { pieces: Budget(effort), sifting: Budget(effort / 4) }
+  var budgets = Budgets { pieces: Budget(effort), sifting: Budget(effort / sifting_effort_divisor) }
   add_pieces(policy.rules, 0, max_number, Set(), edit budgets, edit switches, edit arms, edit lines)
 
   // allow(slow-guard): one pass over the arms, which are about to be hashed anyway

@@ -120,14 +120,7 @@ pub spec fn first_match(rules: [Rule], call: Call) -> Rule? {
   first_match(rules[..rules.size - 1], call) else if last.matches(call) { last } else { none }
 }
 
-// Lines that don't decide a call can be deleted, even all at once, and the same rule decides it.
-// Filter.new claims that a line which is reported as unreachable decides none.
-pub proof fn idle_lines_can_be_deleted(rules: [Rule], lines: [Int], call: Call) {
-  claim (first_match(rules, call) is some(rule) and lines.has(rule.line))
-    or first_match(rules.filter(rule => not lines.has(rule.line)), call) == first_match(rules, call)
-}
-
-// So can single entries.
+// Entries that don't decide a call can be deleted, even all at once, and the same rule decides it.
 pub proof fn idle_entries_can_be_deleted(rules: [Rule], deleted: [Rule], call: Call) {
   claim (first_match(rules, call) is some(rule) and deleted.has(rule))
     or first_match(rules.filter(rule => not deleted.has(rule)), call) == first_match(rules, call)

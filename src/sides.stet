@@ -155,9 +155,14 @@ pub fn Sides.dividing_bit(self) -> Condition? {
   best
 }
 
+// Dividing takes several passes over the rules, so it has to save at least one pair in this many.
+// With no margin, bits that each split off only a rule or two would all be taken, one by one.
+const pairs_per_saving = 16
+
 // Whether it's quicker to try the pairs of rules in these two parts, which takes quadratic time.
 pub fn Sides.is_quicker_as(self, zero: Sides, one: Sides) -> Bool {
-  zero.weight().pow(2) + one.weight().pow(2) < @weight().pow(2) / 16 * 15
+  limit = @weight().pow(2) / pairs_per_saving * (pairs_per_saving - 1)
+  zero.weight().pow(2) + one.weight().pow(2) < limit
 }
 
 // How many conditions compare each bit of each argument with 0, and with 1.
