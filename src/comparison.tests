@@ -1,11 +1,13 @@
 import random
-import ./fixtures { parse_policy, pigeonhole_policy, plain_change, random_crowded_policy }
-import ./fixtures { calls_near_rules, random_edit, random_policy, random_wide_policy }
-import ./fixtures { small_world_calls, small_world_numbers, with_more_entries }
+import ./fixtures {
+  calls_near_rules, default_rule, parse_policy, pigeonhole_policy, plain_change, random_edit,
+  random_policy, random_wide_policy, small_world_calls, small_world_numbers, with_more_entries,
+  without_default,
+}
 import ./rules { Rule }
 
 fn drawn_policies(edit rng: random.Rng, is_crowded: Bool) -> (Policy, Policy) {
-  drawn = if is_crowded { random_crowded_policy(edit rng) } else { random_policy(edit rng) }
+  drawn = random_policy(edit rng, is_crowded)
   before = with_more_entries(edit rng, drawn)
   (before, random_edit(edit rng, before))
 }
@@ -64,7 +66,7 @@ test "a number whose rules are the same in both policies needs no search" (
   (before, other) = drawn_policies(edit rng, is_crowded)
 
   // Number 63 keeps its rules, on other lines and among rules for the numbers on each side.
-  for rule in before.rules[..before.rules.size - 1] {
+  for rule in without_default(before) {
     stranger = other.rules[rng.below(other.rules.size)]
     number: u32 = if rng.chance(0.5) { 62 } else { 64 }
     rules.push(Rule { ..stranger, line: rules.size, first: number, last: number })
@@ -74,7 +76,7 @@ test "a number whose rules are the same in both policies needs no search" (
     rules.push(Rule { ..rule, line: rules.size, first: 63, conditions })
   }
 
-  after = Policy(rules, before.rules[before.rules.size - 1].verdict, rules.size)
+  after = Policy(rules, default_rule(before).verdict, rules.size)
   expect not Comparison(before, after, effort: 0).unsettled.has_any(63, 63)
 }
 

@@ -1,6 +1,8 @@
 import random
-import ./fixtures { deciding_rule, parse_policy, random_policy, small_world_args }
-import ./fixtures { random_verdict, small_world_calls, small_world_numbers }
+import ./fixtures {
+  deciding_rule, parse_policy, random_policy, random_verdict, small_world_args, small_world_calls,
+  small_world_numbers,
+}
 import ./rules { Condition, Rule }
 
 test "a filter agrees with the rules, with or without its bitmap" (seed: u64, has_bitmap: Bool) {

@@ -12,6 +12,10 @@ pub fn parse_policy(text: Str) -> Policy {
   reader.finish() else panic("the policy has no default")
 }
 
+pub fn default_rule(policy: Policy) -> Rule { policy.rules[policy.rules.size - 1] }
+
+pub fn without_default(policy: Policy) -> [Rule] { policy.rules[..policy.rules.size - 1] }
+
 // The plain version, which shares no code with the program.
 pub fn meets(conditions: [Condition], args: Args) -> Bool {
   for condition in conditions {
@@ -97,7 +101,11 @@ pub fn random_verdict(edit rng: random.Rng) -> Verdict {
   verdicts[rng.below(verdicts.size)]
 }
 
-pub fn random_policy(edit rng: random.Rng) -> Policy {
+pub fn random_policy(edit rng: random.Rng, is_crowded: Bool = false) -> Policy {
+  if is_crowded { random_crowded_policy(edit rng) } else { random_short_policy(edit rng) }
+}
+
+fn random_short_policy(edit rng: random.Rng) -> Policy {
   var rules = List<Rule>()
   line_count = rng.below(20)
   for line in 0..line_count {
@@ -114,7 +122,7 @@ pub fn random_policy(edit rng: random.Rng) -> Policy {
 }
 
 // Many rules whose ranges overlap, and which nearly all have conditions, so that they get sifted.
-pub fn random_crowded_policy(edit rng: random.Rng) -> Policy {
+fn random_crowded_policy(edit rng: random.Rng) -> Policy {
   var rules = List<Rule>()
   for line in 0..60 {
     conditions = random_conditions(edit rng, if rng.chance(0.03) { 0 } else { rng.between(2, 3) })
@@ -133,9 +141,9 @@ pub fn random_crowded_policy(edit rng: random.Rng) -> Policy {
 
 // Gives the lines more entries, which are mostly single numbers and often repeat or overlap.
 pub fn with_more_entries(edit rng: random.Rng, policy: Policy) -> Policy {
-  fallback = policy.rules[policy.rules.size - 1]
+  fallback = default_rule(policy)
   var rules = List<Rule>()
-  for rule in policy.rules[..policy.rules.size - 1] {
+  for rule in without_default(policy) {
     rules.push(rule)
     while rng.chance(0.5) {
       a = rule_edges[rng.below(rule_edges.size)]
@@ -151,11 +159,9 @@ pub fn with_more_entries(edit rng: random.Rng, policy: Policy) -> Policy {
 pub fn random_edit(edit rng: random.Rng, policy: Policy) -> Policy {
   if rng.chance(0.2) { return random_policy(edit rng) }
 
-  var default_verdict = policy.rules[policy.rules.size - 1].verdict
+  var default_verdict = default_rule(policy).verdict
   var lines = List<List<Rule>>()
-  for line in policy.rules[..policy.rules.size - 1].chunks_by(rule => rule.line) {
-    lines.push(line)
-  }
+  for line in without_default(policy).chunks_by(rule => rule.line) { lines.push(line) }
 
   for _ in 0..rng.between(1, 4) {
     if lines.is_empty() { break }
@@ -267,9 +273,12 @@ pub fn calls_near_rules(edit rng: random.Rng, policy: Policy) -> List<Call> {
   calls
 }
 
-// Call 1 is allowed only if its arguments' bits put each pigeon in a hole of its own, with one hole
-// too few. That's a well-known way to make a search take exponential time.
-pub fn pigeonhole_policy(holes: Int) -> Text {
+// Its `allow` line is unreachable, but that's hard to find out.
+pub fn pigeonhole_policy(holes: Int) -> Text { pigeonhole_rules(holes) + "allow 1\ndefault trap\n" }
+
+// Call 1 gets past these only if its arguments' bits put each pigeon in a hole of its own, with one
+// hole too few. That's a well-known way to make a search take exponential time.
+pub fn pigeonhole_rules(holes: Int) -> Text {
   var text = ""
   for pigeon in 0..=holes {
     text.add("kill 1 if arg{pigeon / 4} & {((u64(1) << holes) - 1) << (pigeon % 4 * 16)} == 0\n")
@@ -283,7 +292,7 @@ pub fn pigeonhole_policy(holes: Int) -> Text {
     }
   }
 
-  text + "allow 1\ndefault trap\n"
+  text
 }
 
 fn is_in_hole(pigeon: Int, hole: Int) -> Text {
@@ -325,8 +334,8 @@ pub fn random_value_list(edit rng: random.Rng) -> Policy {
 pub fn edit_value_list(edit rng: random.Rng, policy: Policy) -> Policy {
   other = random_value_list(edit rng)
   share = [0.02, 0.3, 1.0][rng.below(3)]
-  var rules = copy policy.rules[..policy.rules.size - 1]
-  for at in 0..min(rules.size, other.rules.size - 1) {
+  var rules = copy without_default(policy)
+  for at in 0..min(rules.size, without_default(other).size) {
     if rng.chance(share) { rules[at] = other.rules[at] }
   }
 

@@ -1,7 +1,8 @@
 import random
 import ./calls { Verdict }
-import ./fixtures { parse_policy, plain_verdict, random_policy, small_world_calls }
-import ./fixtures { plain_loosens, random_revisions }
+import ./fixtures {
+  parse_policy, plain_loosens, plain_verdict, random_policy, random_revisions, small_world_calls,
+}
 import ./rules { Policy }
 
 fn Kernel.load_text(edit self, policy: Str) -> FilterId { @load(Filter(parse_policy(policy), [])) }

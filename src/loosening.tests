@@ -1,16 +1,11 @@
 import random
 import ./calls { Verdict }
-import ./fixtures { deciding_rule, edit_value_list, plain_loosens, random_crowded_policy }
 import ./fixtures {
-  random_conditions, random_edit, random_policy, random_value_list, random_verdict,
+  calls_near_rules, deciding_rule, default_rule, edit_value_list, parse_policy, pigeonhole_policy,
+  plain_loosens, random_conditions, random_edit, random_policy, random_value_list, random_verdict,
+  random_wide_policy, value_list_args, without_default,
 }
-import ./fixtures { parse_policy, pigeonhole_policy, random_wide_policy, value_list_args }
-import ./fixtures { calls_near_rules }
 import ./rules { Rule }
-
-fn drawn_policy(edit rng: random.Rng, is_crowded: Bool) -> Policy {
-  if is_crowded { random_crowded_policy(edit rng) } else { random_policy(edit rng) }
-}
 
 fn is_looser_for(before: Policy, after: Policy, call: Call) -> Bool {
   deciding_rule(after, call).verdict.strictness() < deciding_rule(before, call).verdict.strictness()
@@ -26,7 +21,7 @@ test "a looser call is found exactly when there is one, unless the search gives 
   is_hurried: Bool,
 ) {
   var rng = random.new(seed)
-  before = drawn_policy(edit rng, is_crowded)
+  before = random_policy(edit rng, is_crowded)
   after = random_edit(edit rng, before)
   match find_loosening(before, after, if is_hurried { rng.below(30) } else { default_effort }) {
     :found(call) => expect is_looser_for(before, after, call)
@@ -40,9 +35,9 @@ test "dividing a long list of values loses no looser call" (seed: u64) {
   before = random_value_list(edit rng)
 
   // Sorting the rules tightens the list, and then dropping one may or may not loosen it.
-  var rules = before.rules[..before.rules.size - 1].sorted_by(rule => -rule.verdict.strictness())
+  var rules = without_default(before).sorted_by(rule => -rule.verdict.strictness())
   _ = rules.remove(rng.below(rules.size))
-  sorted = with_rules(before, rules, before.rules[before.rules.size - 1].verdict)
+  sorted = with_rules(before, rules, default_rule(before).verdict)
   for after in [sorted, edit_value_list(edit rng, before)] {
     match find_loosening(before, after) {
       :found(call) => expect is_looser_for(before, after, call)
@@ -56,7 +51,7 @@ test "dividing a long list of values loses no looser call" (seed: u64) {
 test "a policy whose rules are each split in two is looser only if a half is lost" (seed: u64) {
   var rng = random.new(seed), halves = List<Rule>()
   whole = random_policy(edit rng)
-  for rule in whole.rules[..whole.rules.size - 1] {
+  for rule in without_default(whole) {
     fact = random_conditions(edit rng, 1)[0]
     for half in [fact, fact.negated()] {
       if rng.chance(0.97) {
@@ -65,7 +60,7 @@ test "a policy whose rules are each split in two is looser only if a half is los
     }
   }
 
-  split = with_rules(whole, halves, whole.rules[whole.rules.size - 1].verdict)
+  split = with_rules(whole, halves, default_rule(whole).verdict)
   for (before, after) in [(whole, split), (split, whole)] {
     expect (find_loosening(before, after) is :absent) == not plain_loosens(before, after)
   }
@@ -91,17 +86,19 @@ test "it agrees with compare on policies that use the whole format" (seed: u64) 
 
 test "the usual ways to tighten a policy need no search" (seed: u64, is_crowded: Bool) {
   var rng = random.new(seed)
-  before = drawn_policy(edit rng, is_crowded)
-  rules = before.rules[..before.rules.size - 1]
-  fallback = before.rules[before.rules.size - 1].verdict
+  before = random_policy(edit rng, is_crowded)
+  rules = without_default(before)
+  fallback = default_rule(before).verdict
   other = random_verdict(edit rng)
   raised = if other.strictness() > fallback.strictness() { other } else { fallback }
-  kills = random_policy(edit rng).rules.map(rule => Rule { ..rule, verdict: :kill })
+  kills = without_default(random_policy(edit rng)).map(rule => Rule { ..rule, verdict: :kill })
+  kill_any = Rule { ..default_rule(before), verdict: :kill }
 
   for after in [
     with_rules(before, kills, :kill),
+    with_rules(before, kills + [kill_any], :kill),
     with_rules(before, rules, raised),
-    with_rules(before, kills[..kills.size - 1] + rules, raised),
+    with_rules(before, kills + rules, raised),
     with_rules(before, rules.filter(rule => rule.verdict is not :allow), raised),
     with_rules(before, rules.sorted_by(rule => rule.verdict is not :kill), raised),
   ] {

@@ -6,10 +6,11 @@ import system
 import server/scenarios { CommandResult, run_command, write_file }
 import ./calls { Call }
 import ./comparing { plain_comparison }
-import ./fixtures { calls_near_rules, deciding_rule, pigeonhole_policy, random_policy }
-import ./fixtures { random_wide_policy, small_world_args, small_world_calls }
-import ./fixtures { hidden_entries, random_crowded_policy, random_edit, with_more_entries }
-import ./fixtures { random_revisions }
+import ./fixtures {
+  calls_near_rules, deciding_rule, default_rule, hidden_entries, pigeonhole_policy,
+  pigeonhole_rules, random_edit, random_policy, random_revisions, random_wide_policy,
+  small_world_args, small_world_calls, with_more_entries, without_default,
+}
 import ./listing { Listing }
 import ./rules { Policy, Rule }
 import ./traces { policy_names, random_trace }
@@ -266,7 +267,7 @@ test "run says nothing of hidden entries" with scenarios {
 test "unsettled entries follow hidden ones, if their line decides something" with scenarios {
   with_tool(() => {
     // Lines 1 to 204 hide call 1, but the search can't tell.
-    hard = pigeonhole_policy(7).trim_suffix("allow 1\ndefault trap\n")
+    hard = pigeonhole_rules(7)
     gave_up = ", but the search gave up"
     (line, messages): (Str, List<Text>) = each(
       ("log 1 2", ["line 206 may be unreachable for 1{gave_up}"]),
@@ -500,7 +501,7 @@ fn spelled(entry: Rule) -> Text {
 }
 
 fn write_with_entries(edit rng: random.Rng, is_crowded: Bool) -> Written {
-  drawn = if is_crowded { random_crowded_policy(edit rng) } else { random_policy(edit rng) }
+  drawn = random_policy(edit rng, is_crowded)
   policy = with_more_entries(edit rng, drawn)
   write_policy(edit rng, policy)
 }
@@ -547,9 +548,8 @@ test "deleting every entry and line that's reported changes no verdict" (
     write_file("p", written.text())
     before = run_command("build p").stdout
 
-    rules = written.policy.rules
-    fallback = rules[rules.size - 1]
-    kept = rules[..rules.size - 1].filter(entry => not is_reported(before, entry))
+    fallback = default_rule(written.policy)
+    kept = without_default(written.policy).filter(entry => not is_reported(before, entry))
     write_file("p", write_policy(edit rng, Policy(kept, fallback.verdict, fallback.line)).text())
     after = run_command("build p --graph").stdout
     expect not after.contains("unreachable for")
@@ -1100,7 +1100,7 @@ test "a stricter default doesn't excuse a milder line" with scenarios {
 
 test "a lockdown is accepted, however hard the old policy is to search" with scenarios {
   with_tool(() => {
-    hard = pigeonhole_policy(7).trim_suffix("allow 1\ndefault trap\n").replace("kill", "allow")
+    hard = pigeonhole_rules(7).replace("kill", "allow")
     write_file("v1.policy", "{hard}default errno 1")
     write_file("v2.policy", each("default kill", "default kill\n{hard}"))
     expect refusals_in("start w\nattach w v1\nreplace w v1 v2") == []
@@ -1358,8 +1358,7 @@ test "a change's example is the least of its calls" with scenarios {
 
 // The line that comes after the pigeonholes decides none of their calls, but the search can't tell.
 fn write_hard_policies() {
-  hard =
-    pigeonhole_policy(7).trim_suffix("allow 1\ndefault trap\n").replace("kill 1", "kill 60 70-72")
+  hard = pigeonhole_rules(7).replace("kill 1", "kill 60 70-72")
   write_file("old.policy", "{hard}allow 60 70-72 5\ndefault trap")
   write_file("new.policy", "{hard}log 60 70-72 5\ndefault trap")
 }
@@ -1464,8 +1463,7 @@ test "a sample is counted exactly, even if it's vast and its numbers are unsettl
   with_tool(() => {
     // Calls with arg5 set get past the pigeonholes, but the search gives up before it looks at
     // them.
-    hard =
-      pigeonhole_policy(7).trim_suffix("allow 1\ndefault trap\n").replace("\n", " and arg5 == 0\n")
+    hard = pigeonhole_rules(7).replace("\n", " and arg5 == 0\n")
     write_file("old.policy", "{hard}allow 1 if arg5 == 0\ndefault trap")
     write_file("new.policy", "{hard}default log")
     write_file("s", "1 0 0 0 0 0 1 x9223372036854775807\n".repeat(3) + "1\n")

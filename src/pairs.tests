@@ -1,9 +1,10 @@
 import random
 import ./calls { Call }
 import ./changes { Ruling }
-import ./fixtures { parse_policy, pigeonhole_policy, plain_change, random_edit, random_policy }
-import ./fixtures { edit_value_list, random_value_list, value_list_args }
-import ./fixtures { small_world_args, small_world_numbers }
+import ./fixtures {
+  edit_value_list, parse_policy, pigeonhole_policy, plain_change, random_edit, random_policy,
+  random_value_list, small_world_args, small_world_numbers, value_list_args,
+}
 import ./reach { default_effort }
 import ./rules { Policy }
 

@@ -1,7 +1,8 @@
 import random
 import ./calls { Call, Verdict }
-import ./fixtures { deciding_rule, parse_policy, random_crowded_policy, random_policy }
-import ./fixtures { hidden_entries, small_world_calls, with_more_entries }
+import ./fixtures {
+  deciding_rule, hidden_entries, parse_policy, random_policy, small_world_calls, with_more_entries,
+}
 
 fn Plan.follow(self, call: Call) -> Verdict {
   var target = @root
@@ -24,7 +25,7 @@ test "the switches agree with the rules, even if the search gives up" (
   is_crowded: Bool,
 ) {
   var rng = random.new(seed)
-  policy = if is_crowded { random_crowded_policy(edit rng) } else { random_policy(edit rng) }
+  policy = random_policy(edit rng, is_crowded)
   plan = Plan(policy, if is_lazy { rng.below(8) } else { default_effort })
   for call in small_world_calls() {
     expect plan.follow(call) == deciding_rule(policy, call).verdict
@@ -33,7 +34,7 @@ test "the switches agree with the rules, even if the search gives up" (
 
 test "a line is unreachable exactly when it decides no call" (seed: u64, is_crowded: Bool) {
   var rng = random.new(seed)
-  policy = if is_crowded { random_crowded_policy(edit rng) } else { random_policy(edit rng) }
+  policy = random_policy(edit rng, is_crowded)
   plan = Plan(policy)
   hurried = Plan(policy, rng.below(8))
   deciding = Set.of(small_world_calls().map(call => deciding_rule(policy, call).line))
@@ -49,7 +50,7 @@ test "an entry is unreachable exactly when its line decides no call in it" (
   is_crowded: Bool,
 ) {
   var rng = random.new(seed)
-  drawn = if is_crowded { random_crowded_policy(edit rng) } else { random_policy(edit rng) }
+  drawn = random_policy(edit rng, is_crowded)
   policy = with_more_entries(edit rng, drawn)
   plan = Plan(policy)
   hurried = Plan(policy, rng.below(8))

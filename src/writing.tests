@@ -2,6 +2,7 @@
 // the readers, so that tests can check them against it.
 import random
 import ./calls { Call, Verdict }
+import ./fixtures { default_rule, without_default }
 import ./rules { Condition, Policy, Rule }
 
 // A policy's file, and what it means. The rules have the numbers of their lines in that file.
@@ -11,8 +12,8 @@ pub fn Written.text(self) -> Text { @lines.join("\n") }
 
 // Rules that come from the same line are written on one. The default goes anywhere.
 pub fn write_policy(edit rng: random.Rng, policy: Policy) -> Written {
-  fallback = policy.rules[policy.rules.size - 1]
-  groups = policy.rules[..policy.rules.size - 1].chunks_by(rule => rule.line)
+  fallback = default_rule(policy)
+  groups = without_default(policy).chunks_by(rule => rule.line)
   default_at = rng.between(0, groups.size)
 
   var lines = List<Text>(), rules = List<Rule>(), default_line = 0
