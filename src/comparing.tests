@@ -2,9 +2,10 @@
 // shares no logic with the program.
 import ./calls { Call }
 import ./changes { Change }
-import ./fixtures { plain_change, small_world_args, small_world_numbers }
+import ./models { plain_change }
 import ./rules { Policy }
 import ./sample { Seen }
+import ./small_world { small_world_args, small_world_numbers }
 
 pub fn plain_comparison(before: Policy, after: Policy, sample: List<Seen>?) -> Text {
   var calls_by_change = Map<Change, List<Call>>()

@@ -1,10 +1,11 @@
 import random
-import ./fixtures {
-  calls_near_rules, default_rule, parse_policy, pigeonhole_policy, plain_change, random_edit,
-  random_policy, random_wide_policy, small_world_calls, small_world_numbers, with_more_entries,
-  without_default,
+import ./fixtures { default_rule, parse_policy, pigeonhole_policy, without_default }
+import ./generators {
+  calls_near_rules, random_edit, random_policy, random_wide_policy, with_more_entries,
 }
+import ./models { plain_change }
 import ./rules { Rule }
+import ./small_world { small_world_calls, small_world_numbers }
 
 fn drawn_policies(edit rng: random.Rng, is_crowded: Bool) -> (Policy, Policy) {
   drawn = random_policy(edit rng, is_crowded)

@@ -1,6 +1,8 @@
 import random
 import ./calls { Call }
-import ./fixtures { edit_value_list, plain_change, random_value_list, value_list_args }
+import ./generators { edit_value_list, random_value_list }
+import ./models { plain_change }
+import ./small_world { value_list_args }
 
 test "dividing a long list of values miscounts no call" (seed: u64) {
   var rng = random.new(seed), changed = Map<Change, i128>()

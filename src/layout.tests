@@ -1,6 +1,9 @@
 import random
-import ./fixtures { deciding_rule, parse_policy, random_policy, small_world_calls }
+import ./fixtures { parse_policy }
+import ./generators { random_policy }
+import ./models { deciding_rule }
 import ./rules { Policy }
+import ./small_world { small_world_calls }
 
 fn graph_for(policy: Policy, sample: [(Call, Int)]) -> Graph {
   plan = Plan(policy)

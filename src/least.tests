@@ -1,6 +1,9 @@
 import random
-import ./fixtures { meets, parse_policy, pigeonhole_policy, random_conditions, small_world_args }
+import ./fixtures { parse_policy, pigeonhole_policy }
+import ./generators { random_conditions }
+import ./models { meets }
 import ./reach { default_effort }
+import ./small_world { small_world_args }
 
 // The least arguments that reach the last rule before the default.
 fn least_of_last(text: Str, effort: Size = default_effort) -> Least {

@@ -1,11 +1,13 @@
 import random
 import ./calls { Verdict }
-import ./fixtures {
-  calls_near_rules, deciding_rule, default_rule, edit_value_list, parse_policy, pigeonhole_policy,
-  plain_loosens, random_conditions, random_edit, random_policy, random_value_list, random_verdict,
-  random_wide_policy, value_list_args, without_default,
+import ./fixtures { default_rule, parse_policy, pigeonhole_policy, without_default }
+import ./generators {
+  calls_near_rules, edit_value_list, random_conditions, random_edit, random_policy,
+  random_value_list, random_verdict, random_wide_policy,
 }
+import ./models { deciding_rule, plain_loosens }
 import ./rules { Rule }
+import ./small_world { value_list_args }
 
 fn is_looser_for(before: Policy, after: Policy, call: Call) -> Bool {
   deciding_rule(after, call).verdict.strictness() < deciding_rule(before, call).verdict.strictness()

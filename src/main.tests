@@ -6,13 +6,15 @@ import system
 import server/scenarios { CommandResult, run_command, write_file }
 import ./calls { Call }
 import ./comparing { plain_comparison }
-import ./fixtures {
-  calls_near_rules, deciding_rule, default_rule, hidden_entries, pigeonhole_policy,
-  pigeonhole_rules, random_edit, random_policy, random_revisions, random_wide_policy,
-  small_world_args, small_world_calls, with_more_entries, without_default,
+import ./fixtures { default_rule, pigeonhole_policy, pigeonhole_rules, without_default }
+import ./generators {
+  calls_near_rules, random_edit, random_policy, random_revisions, random_wide_policy,
+  with_more_entries,
 }
 import ./listing { Listing }
+import ./models { deciding_rule, hidden_entries }
 import ./rules { Policy, Rule }
+import ./small_world { small_world_args, small_world_calls }
 import ./traces { policy_names, random_trace }
 import ./writing { Written, add_line, call_words, write_policy, write_sample }
 

@@ -1,8 +1,9 @@
 import random
 import ./calls { Call, Verdict }
-import ./fixtures {
-  deciding_rule, hidden_entries, parse_policy, random_policy, small_world_calls, with_more_entries,
-}
+import ./fixtures { parse_policy }
+import ./generators { random_policy, with_more_entries }
+import ./models { deciding_rule, hidden_entries }
+import ./small_world { small_world_calls }
 
 fn Plan.follow(self, call: Call) -> Verdict {
   var target = @root

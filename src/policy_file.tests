@@ -1,5 +1,6 @@
 import random
-import ./fixtures { parse_policy, random_wide_policy }
+import ./fixtures { parse_policy }
+import ./generators { random_wide_policy }
 import ./writing { write_policy }
 
 test "each range on a line becomes a rule, and the default comes last" {

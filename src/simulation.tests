@@ -3,7 +3,7 @@ import io
 import random
 import system { FakeDisk }
 import ./events { parse_event }
-import ./fixtures { random_revisions }
+import ./generators { random_revisions }
 import ./inputs { BadInput, read_named }
 import ./run_report { describe_outcome }
 import ./traces { policy_names, random_trace }

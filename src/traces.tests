@@ -2,8 +2,9 @@
 // no filters: each name just keeps a list of policies, which are read in order.
 import random
 import ./calls { Call }
-import ./fixtures { plain_loosens, plain_verdict, small_world_calls }
+import ./models { plain_loosens, plain_verdict }
 import ./rules { Policy }
+import ./small_world { small_world_calls }
 import ./writing { add_line, call_words }
 
 // Some differ only in case or in their ends, and processes have these names too.
