@@ -1,11 +1,11 @@
 import random
-import ./fixtures { default_rule, parse_policy, pigeonhole_policy, without_default }
-import ./generators {
+import ./rules { Rule }
+import ./testing/fixtures { default_rule, parse_policy, pigeonhole_policy, without_default }
+import ./testing/generators {
   calls_near_rules, random_edit, random_policy, random_wide_policy, with_more_entries,
 }
-import ./models { plain_change }
-import ./rules { Rule }
-import ./small_world { small_world_calls, small_world_numbers }
+import ./testing/models { plain_change }
+import ./testing/small_world { small_world_calls, small_world_numbers }
 
 fn drawn_policies(edit rng: random.Rng, is_crowded: Bool) -> (Policy, Policy) {
   drawn = random_policy(edit rng, is_crowded)

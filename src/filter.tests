@@ -1,9 +1,9 @@
 import random
-import ./fixtures { parse_policy }
-import ./generators { random_policy, random_verdict }
-import ./models { deciding_rule }
 import ./rules { Condition, Rule }
-import ./small_world { small_world_args, small_world_calls, small_world_numbers }
+import ./testing/fixtures { parse_policy }
+import ./testing/generators { random_policy, random_verdict }
+import ./testing/models { deciding_rule }
+import ./testing/small_world { small_world_args, small_world_calls, small_world_numbers }
 
 test "a filter agrees with the rules, with or without its bitmap" (seed: u64, has_bitmap: Bool) {
   var rng = random.new(seed)

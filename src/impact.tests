@@ -1,8 +1,8 @@
 import random
 import ./calls { Call }
-import ./generators { edit_value_list, random_value_list }
-import ./models { plain_change }
-import ./small_world { value_list_args }
+import ./testing/generators { edit_value_list, random_value_list }
+import ./testing/models { plain_change }
+import ./testing/small_world { value_list_args }
 
 test "dividing a long list of values miscounts no call" (seed: u64) {
   var rng = random.new(seed), changed = Map<Change, i128>()

@@ -1,10 +1,10 @@
 import random
 import ./calls { Verdict }
-import ./fixtures { parse_policy }
-import ./generators { random_policy, random_revisions }
-import ./models { plain_loosens, plain_verdict }
 import ./rules { Policy }
-import ./small_world { small_world_calls }
+import ./testing/fixtures { parse_policy }
+import ./testing/generators { random_policy, random_revisions }
+import ./testing/models { plain_loosens, plain_verdict }
+import ./testing/small_world { small_world_calls }
 
 fn Kernel.load_text(edit self, policy: Str) -> FilterId { @load(Filter(parse_policy(policy), [])) }
 

@@ -1,9 +1,9 @@
 import random
-import ./fixtures { parse_policy }
-import ./generators { random_policy }
-import ./models { deciding_rule }
 import ./rules { Policy }
-import ./small_world { small_world_calls }
+import ./testing/fixtures { parse_policy }
+import ./testing/generators { random_policy }
+import ./testing/models { deciding_rule }
+import ./testing/small_world { small_world_calls }
 
 fn graph_for(policy: Policy, sample: [(Call, Int)]) -> Graph {
   plan = Plan(policy)

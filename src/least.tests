@@ -1,9 +1,9 @@
 import random
-import ./fixtures { parse_policy, pigeonhole_policy }
-import ./generators { random_conditions }
-import ./models { meets }
 import ./reach { default_effort }
-import ./small_world { small_world_args }
+import ./testing/fixtures { parse_policy, pigeonhole_policy }
+import ./testing/generators { random_conditions }
+import ./testing/models { meets }
+import ./testing/small_world { small_world_args }
 
 // The least arguments that reach the last rule before the default.
 fn least_of_last(text: Str, effort: Size = default_effort) -> Least {

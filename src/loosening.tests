@@ -1,13 +1,13 @@
 import random
 import ./calls { Verdict }
-import ./fixtures { default_rule, parse_policy, pigeonhole_policy, without_default }
-import ./generators {
+import ./rules { Rule }
+import ./testing/fixtures { default_rule, parse_policy, pigeonhole_policy, without_default }
+import ./testing/generators {
   calls_near_rules, edit_value_list, random_conditions, random_edit, random_policy,
   random_value_list, random_verdict, random_wide_policy,
 }
-import ./models { deciding_rule, plain_loosens }
-import ./rules { Rule }
-import ./small_world { value_list_args }
+import ./testing/models { deciding_rule, plain_loosens }
+import ./testing/small_world { value_list_args }
 
 fn is_looser_for(before: Policy, after: Policy, call: Call) -> Bool {
   deciding_rule(after, call).verdict.strictness() < deciding_rule(before, call).verdict.strictness()

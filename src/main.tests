@@ -5,18 +5,18 @@ import random
 import system
 import server/scenarios { CommandResult, run_command, write_file }
 import ./calls { Call }
-import ./comparing { plain_comparison }
-import ./fixtures { default_rule, pigeonhole_policy, pigeonhole_rules, without_default }
-import ./generators {
+import ./rules { Policy, Rule }
+import ./testing/comparing { plain_comparison }
+import ./testing/fixtures { default_rule, pigeonhole_policy, pigeonhole_rules, without_default }
+import ./testing/generators {
   calls_near_rules, random_edit, random_policy, random_revisions, random_wide_policy,
   with_more_entries,
 }
-import ./listing { Listing }
-import ./models { deciding_rule, hidden_entries }
-import ./rules { Policy, Rule }
-import ./small_world { small_world_args, small_world_calls }
-import ./traces { policy_names, random_trace }
-import ./writing { Written, add_line, call_words, write_policy, write_sample }
+import ./testing/listing { Listing }
+import ./testing/models { deciding_rule, hidden_entries }
+import ./testing/small_world { small_world_args, small_world_calls }
+import ./testing/traces { policy_names, random_trace }
+import ./testing/writing { Written, add_line, call_words, write_policy, write_sample }
 
 const web_policy = """
   allow 0 1

@@ -1,12 +1,12 @@
 import random
 import ./calls { Call }
 import ./changes { Ruling }
-import ./fixtures { parse_policy, pigeonhole_policy }
-import ./generators { edit_value_list, random_edit, random_policy, random_value_list }
-import ./models { plain_change }
 import ./reach { default_effort }
 import ./rules { Policy }
-import ./small_world { small_world_args, small_world_numbers, value_list_args }
+import ./testing/fixtures { parse_policy, pigeonhole_policy }
+import ./testing/generators { edit_value_list, random_edit, random_policy, random_value_list }
+import ./testing/models { plain_change }
+import ./testing/small_world { small_world_args, small_world_numbers, value_list_args }
 
 fn findings_for(before: Policy, after: Policy, number: u32, effort: Size) -> Findings {
   var finder = Finder(:every_change, effort)

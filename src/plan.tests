@@ -1,9 +1,9 @@
 import random
 import ./calls { Call, Verdict }
-import ./fixtures { parse_policy }
-import ./generators { random_policy, with_more_entries }
-import ./models { deciding_rule, hidden_entries }
-import ./small_world { small_world_calls }
+import ./testing/fixtures { parse_policy }
+import ./testing/generators { random_policy, with_more_entries }
+import ./testing/models { deciding_rule, hidden_entries }
+import ./testing/small_world { small_world_calls }
 
 fn Plan.follow(self, call: Call) -> Verdict {
   var target = @root

@@ -1,7 +1,7 @@
 import random
-import ./fixtures { parse_policy }
-import ./generators { random_wide_policy }
-import ./writing { write_policy }
+import ./testing/fixtures { parse_policy }
+import ./testing/generators { random_wide_policy }
+import ./testing/writing { write_policy }
 
 test "each range on a line becomes a rule, and the default comes last" {
   policy = parse_policy("""

@@ -1,8 +1,8 @@
 import random
-import ./fixtures { parse_policy, pigeonhole_policy }
-import ./generators { random_conditions }
-import ./models { meets }
-import ./small_world { small_world_args }
+import ./testing/fixtures { parse_policy, pigeonhole_policy }
+import ./testing/generators { random_conditions }
+import ./testing/models { meets }
+import ./testing/small_world { small_world_args }
 
 // The reach of the last rule before the default.
 fn reach_of_last(text: Str, effort: Size = default_effort) -> Reach {

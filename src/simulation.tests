@@ -3,11 +3,11 @@ import io
 import random
 import system { FakeDisk }
 import ./events { parse_event }
-import ./generators { random_revisions }
 import ./inputs { BadInput, read_named }
 import ./run_report { describe_outcome }
-import ./traces { policy_names, random_trace }
-import ./writing { write_policy }
+import ./testing/generators { random_revisions }
+import ./testing/traces { policy_names, random_trace }
+import ./testing/writing { write_policy }
 
 with Fs, Disk, FileInfo, FileControl = FakeDisk.new()
 

@@ -1,9 +1,9 @@
 // Draws policies, edits and calls. They stay in the small world unless their comment says not.
 import random
-import ./calls { Args, Call, Verdict, max_number }
+import ../calls { Args, Call, Verdict, max_number }
+import ../rules { Condition, Policy, Rule }
 import ./fixtures { default_rule, without_default }
 import ./models { plain_loosens }
-import ./rules { Condition, Policy, Rule }
 import ./small_world { rule_edges, spread }
 
 pub fn random_conditions(edit rng: random.Rng, count: Size) -> List<Condition> {

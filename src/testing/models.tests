@@ -1,7 +1,7 @@
 // Plain readings of the rules, which share no code with the program that they check.
-import ./calls { Args, Call, Verdict }
-import ./changes { Change, Ruling }
-import ./rules { Condition, Policy, Rule }
+import ../calls { Args, Call, Verdict }
+import ../changes { Change, Ruling }
+import ../rules { Condition, Policy, Rule }
 import ./small_world { small_world_calls }
 
 pub fn meets(conditions: [Condition], args: Args) -> Bool {

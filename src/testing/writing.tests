@@ -1,9 +1,9 @@
 // Writes policies and calls as text, in any of the ways that a person might. It shares no code with
 // the readers, so that tests can check them against it.
 import random
-import ./calls { Call, Verdict }
+import ../calls { Call, Verdict }
+import ../rules { Condition, Policy, Rule }
 import ./fixtures { default_rule, without_default }
-import ./rules { Condition, Policy, Rule }
 
 // A policy's file, and what it means. The rules have the numbers of their lines in that file.
 pub data Written { lines: List<Text>, policy: Policy }

@@ -1,6 +1,6 @@
 // Helpers for policies that tests write by hand, or take apart.
-import ./policy_file { PolicyReader }
-import ./rules { Policy, Rule }
+import ../policy_file { PolicyReader }
+import ../rules { Policy, Rule }
 
 pub fn parse_policy(text: Str) -> Policy {
   var reader = PolicyReader()

@@ -1,6 +1,6 @@
 // Reads what `build --graph` prints and follows it, as someone who audits it would. It shares no
 // code with the graph or the report.
-import ./calls { Call }
+import ../calls { Call }
 
 // `#1: if arg2 & 0x4 == 0x0 then allow else #2`. With no `arg`, it's about the call's number.
 data Step { arg: Int?, mask: u64, is_equality: Bool, value: u64, yes: Text, no: Text }

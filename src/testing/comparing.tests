@@ -1,10 +1,10 @@
 // A slow model of what compare prints, which tries every call of the small world in order. It
 // shares no logic with the program.
-import ./calls { Call }
-import ./changes { Change }
+import ../calls { Call }
+import ../changes { Change }
+import ../rules { Policy }
+import ../sample { Seen }
 import ./models { plain_change }
-import ./rules { Policy }
-import ./sample { Seen }
 import ./small_world { small_world_args, small_world_numbers }
 
 pub fn plain_comparison(before: Policy, after: Policy, sample: List<Seen>?) -> Text {

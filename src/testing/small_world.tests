@@ -1,5 +1,5 @@
 // Drawn policies use so few numbers and bits that a test can try every call that matters to them.
-import ./calls { Args, Call, max_number }
+import ../calls { Args, Call, max_number }
 
 // Rules start and end at these numbers, which include the edges of the bitmap and of a u32.
 pub const rule_edges: List<u32> = [0, 1, 2, 3, 63, 64, 1023, 1024, max_number - 1, max_number]

@@ -1,9 +1,9 @@
 // Draws traces, and works out what `run` should print for them. The model has no process ids and
 // no filters: each name just keeps a list of policies, which are read in order.
 import random
-import ./calls { Call }
+import ../calls { Call }
+import ../rules { Policy }
 import ./models { plain_loosens, plain_verdict }
-import ./rules { Policy }
 import ./small_world { small_world_calls }
 import ./writing { add_line, call_words }
 
