@@ -45,7 +45,7 @@ Build is cli.Cli { policy as "POLICY", sample as "SAMPLE" }
 Run is cli.Cli { policies as "POLICIES", trace as "TRACE" }
 Compare is cli.Cli { before as "OLD", after as "NEW", sample as "SAMPLE" }
 
-fn main() -> u8 {
+pub fn main() -> u8 {
   options = cli.read<Options>("sysfilter") catch e { return cli.report(e) }
   {
     match options.command {

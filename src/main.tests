@@ -4,46 +4,18 @@ import io
 import random
 import system
 import server/scenarios { CommandResult, run_command, write_file }
-import ./calls { Call }
 import ./rules { Policy, Rule }
 import ./testing/comparing { plain_comparison }
 import ./testing/fixtures { default_rule, pigeonhole_policy, pigeonhole_rules, without_default }
 import ./testing/generators {
   calls_near_rules, random_edit, random_policy, random_revisions, random_wide_policy,
-  with_more_entries,
 }
 import ./testing/listing { Listing }
-import ./testing/models { deciding_rule, hidden_entries }
-import ./testing/small_world { small_world_args, small_world_calls }
+import ./testing/models { deciding_rule, hidden_entries, is_in_bitmap }
+import ./testing/small_world { small_world_calls }
+import ./testing/tool { printed, refused, run_trace, with_tool, write_hard_policies }
 import ./testing/traces { policy_names, random_trace }
-import ./testing/writing { Written, add_line, call_words, write_policy, write_sample }
-
-const web_policy = """
-  allow 0 1
-  allow 9 if arg2 & 4 == 0
-  log 9 if arg2 == 3
-  errno 13 9
-  default kill
-  """
-
-const web_sample = """
-  0 3 x700
-  9 0 4096 3 x200
-  9 0 4096 7 x50
-  1 3 x49
-  59
-  """
-
-fn with_tool(scene: fn()) {
-  files = [("web.policy", web_policy), ("web.sample", web_sample)]
-  scenarios.run(main, autostart: false, files: files.map(x => (x.0, x.1.bytes)), scene)
-}
-
-fn printed(lines: Str) -> CommandResult { CommandResult { stdout: "{lines}\n" } }
-
-fn refused(message: Str) -> CommandResult {
-  CommandResult { exit_code: 2, stderr: "sysfilter: {message}\n" }
-}
+import ./testing/writing { add_line, call_words, write_policy, write_sample, write_with_entries }
 
 test "build reports unreachable rules, refusals and comparisons" with scenarios {
   with_tool(() => {
@@ -502,12 +474,6 @@ fn spelled(entry: Rule) -> Text {
   "{entry.first}" + if entry.last > entry.first { "-{entry.last}" } else { "" }
 }
 
-fn write_with_entries(edit rng: random.Rng, is_crowded: Bool) -> Written {
-  drawn = random_policy(edit rng, is_crowded)
-  policy = with_more_entries(edit rng, drawn)
-  write_policy(edit rng, policy)
-}
-
 test "the report has exactly the entries that are hidden" (seed: u64, is_crowded: Bool)
     with scenarios {
   with_tool(() => {
@@ -674,11 +640,6 @@ test "the busiest value in a list of != is tested first" with scenarios {
     write_file("v.sample", sample)
     expect run_trace("start w\nattach w v\n{calls}").stdout.ends_with("\ncalls: {totals}\n")
   })
-}
-
-fn run_trace(trace: Str) -> CommandResult {
-  write_file("t", trace)
-  run_command("run . t")
 }
 
 test "a trace that makes no sense is refused" with scenarios {
@@ -1168,12 +1129,6 @@ test "run agrees with a model that keeps a list of policies for each name" (
   })
 }
 
-fn is_in_bitmap(policy: Policy, number: u32) -> Bool {
-  number < 1024
-    and small_world_args()
-      .all(args => deciding_rule(policy, Call { number, args }).verdict == :allow)
-}
-
 test "the printed bitmap counts the low calls that are always allowed" (seed: u64) with scenarios {
   with_tool(() => {
     var rng = random.new(seed)
@@ -1356,13 +1311,6 @@ test "a change's example is the least of its calls" with scenarios {
       looser: 2, stricter: 0, different: 0
       """)
   })
-}
-
-// The line that comes after the pigeonholes decides none of their calls, but the search can't tell.
-fn write_hard_policies() {
-  hard = pigeonhole_rules(7).replace("kill 1", "kill 60 70-72")
-  write_file("old.policy", "{hard}allow 60 70-72 5\ndefault trap")
-  write_file("new.policy", "{hard}log 60 70-72 5\ndefault trap")
 }
 
 test "numbers that are too hard to settle are listed, and stop a release" with scenarios {

@@ -1,4 +1,4 @@
-// Draws policies, edits and calls. They stay in the small world unless their comment says not.
+// Draws policies, edits and calls. All but wide policies and value lists stay in the small world.
 import random
 import ../calls { Args, Call, Verdict, max_number }
 import ../rules { Condition, Policy, Rule }

@@ -2,7 +2,7 @@
 import ../calls { Args, Call, Verdict }
 import ../changes { Change, Ruling }
 import ../rules { Condition, Policy, Rule }
-import ./small_world { small_world_calls }
+import ./small_world { small_world_args, small_world_calls }
 
 pub fn meets(conditions: [Condition], args: Args) -> Bool {
   for condition in conditions {
@@ -63,4 +63,10 @@ pub fn hidden_entries(policy: Policy) -> List<Rule> {
   policy.rules.filter(rule => {
     not decided.any(((line, number)) => line == rule.line and rule.first <= number <= rule.last)
   })
+}
+
+pub fn is_in_bitmap(policy: Policy, number: u32) -> Bool {
+  number < 1024
+    and small_world_args()
+      .all(args => deciding_rule(policy, Call { number, args }).verdict == :allow)
 }

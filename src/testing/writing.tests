@@ -4,6 +4,7 @@ import random
 import ../calls { Call, Verdict }
 import ../rules { Condition, Policy, Rule }
 import ./fixtures { default_rule, without_default }
+import ./generators { random_policy, with_more_entries }
 
 // A policy's file, and what it means. The rules have the numbers of their lines in that file.
 pub data Written { lines: List<Text>, policy: Policy }
@@ -29,6 +30,13 @@ pub fn write_policy(edit rng: random.Rng, policy: Policy) -> Written {
   }
 
   Written { lines, policy: Policy(rules, fallback.verdict, default_line) }
+}
+
+// Draws a policy whose lines have many entries, and writes it.
+pub fn write_with_entries(edit rng: random.Rng, is_crowded: Bool) -> Written {
+  drawn = random_policy(edit rng, is_crowded)
+  policy = with_more_entries(edit rng, drawn)
+  write_policy(edit rng, policy)
 }
 
 // Adds the words as the last line, perhaps after some lines that say nothing.
