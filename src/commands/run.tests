@@ -1,25 +1,21 @@
-// These tests run the real main on a simulated machine.
+// Playing a trace with `run`. Its `replace` events are in replace.tests.
 import random
 import server/scenarios { CommandResult, run_command, write_file }
-import ./testing/generators { random_policy, random_revisions }
-import ./testing/listing { Listing }
-import ./testing/models { is_in_bitmap }
-import ./testing/small_world { small_world_calls }
-import ./testing/tool { printed, refused, run_trace, with_tool }
-import ./testing/traces { policy_names, random_trace }
-import ./testing/writing { call_words, write_policy, write_sample }
+import ../testing/generators { random_policy, random_revisions }
+import ../testing/listing { Listing }
+import ../testing/models { is_in_bitmap }
+import ../testing/small_world { small_world_calls }
+import ../testing/tool { printed, refused, run_trace, with_tool }
+import ../testing/traces { policy_names, random_trace }
+import ../testing/writing { call_words, write_policy, write_sample }
 
-test "run says nothing of hidden entries" with scenarios {
-  with_tool(() => {
-    write_file("web.policy", "allow 0-60\nkill 59 322\ndefault errno 1\n")
-    write_file("t.trace", "start web\nattach web web\ncall web 59\ncall web 322\n")
-    expect run_command("run . t.trace") == printed("""
-      line 4: web: call 322: kill
-      process  state   filters  calls  refused  skipped  comparisons
-      web      killed        1      2        1        0         0.50
-      calls: 2, refused: 1, comparisons per call: 0.50
-      """)
-  })
+fn none_of(bits: Str, values: [Int]) -> Text {
+  values.map(value => "{bits} != {value}").join(" and ")
+}
+
+fn without_last_word(line: Str) -> Text {
+  words = line.words().list()
+  words[..words.size - 1].join(" ")
 }
 
 test "run enforces inherited filters, and skips what a killed process would have done"
@@ -91,6 +87,19 @@ test "a policy that's attached twice counts once, and a child gets no later one"
   })
 }
 
+test "run says nothing of hidden entries" with scenarios {
+  with_tool(() => {
+    write_file("web.policy", "allow 0-60\nkill 59 322\ndefault errno 1\n")
+    write_file("t.trace", "start web\nattach web web\ncall web 59\ncall web 322\n")
+    expect run_command("run . t.trace") == printed("""
+      line 4: web: call 322: kill
+      process  state   filters  calls  refused  skipped  comparisons
+      web      killed        1      2        1        0         0.50
+      calls: 2, refused: 1, comparisons per call: 0.50
+      """)
+  })
+}
+
 test "run shapes each graph by the policy's sample" with scenarios {
   with_tool(() => {
     write_file("p.policy", "log 10 20 30 40 50 60\ndefault kill")
@@ -99,10 +108,6 @@ test "run shapes each graph by the policy's sample" with scenarios {
     write_file("p.sample", "60")
     expect run_command("run . t").stdout.ends_with("comparisons per call: 1.00\n")
   })
-}
-
-fn none_of(bits: Str, values: [Int]) -> Text {
-  values.map(value => "{bits} != {value}").join(" and ")
 }
 
 test "the busiest value in a list of != is tested first" with scenarios {
@@ -158,11 +163,6 @@ test "refusals before a mistake in the trace are still printed" with scenarios {
     result = run_trace("start a\nattach a web\ncall a 59\nstop a")
     expect result.exit_code == 2 and result.stdout == "line 3: a: call 59: kill\n"
   })
-}
-
-fn without_last_word(line: Str) -> Text {
-  words = line.words().list()
-  words[..words.size - 1].join(" ")
 }
 
 test "run agrees with a model that keeps a list of policies for each name" (
