@@ -5,7 +5,7 @@ import ../testing/generators { calls_near_rules, random_policy, random_wide_poli
 import ../testing/listing { Listing }
 import ../testing/models { deciding_rule, is_in_bitmap }
 import ../testing/small_world { small_world_calls }
-import ../testing/tool { printed, refused, with_tool }
+import ../testing/tool { printed, with_tool }
 import ../testing/writing { call_words, write_policy, write_sample }
 
 test "build reports unreachable rules, refusals and comparisons" with scenarios {

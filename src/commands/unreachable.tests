@@ -7,7 +7,7 @@ import ../testing/generators { random_policy }
 import ../testing/listing { Listing }
 import ../testing/models { deciding_rule, hidden_entries }
 import ../testing/small_world { small_world_calls }
-import ../testing/tool { printed, refused, with_tool }
+import ../testing/tool { printed, with_tool }
 import ../testing/writing { write_policy, write_with_entries }
 
 fn unreachable_lines(output: Str) -> List<Int> {
