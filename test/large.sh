@@ -1,6 +1,7 @@
 #!/bin/sh
-# Runs the built program on inputs that are far larger than a real service's.
+# Builds and enforces policies that are far larger than a real service's, with the built program.
 set -e
+. "$(dirname "$0")/policies.sh"
 
 # 100,000 rules on separate calls, and a million calls, of which a fifth are refused.
 awk 'BEGIN { for (n = 0; n < 100000; n++) print "errno 1", n * 3, "if arg0 & 7 ==", n % 5
@@ -9,9 +10,8 @@ awk 'BEGIN { for (n = 0; n < 1000000; n++) print n % 100000 * 3, 2 }' > wide.sam
 "$PROGRAM" build wide.policy wide.sample > out
 grep -q '^calls: 1000000, refused: 200000,' out
 
-# 5,000 values of one argument are searched, and not tried in turn. The last rule repeats the first.
-awk 'BEGIN { for (n = 0; n <= 5000; n++) print "allow 16 if arg1 ==", n % 5000 * 7919
-             print "default kill" }' > ioctl.policy
+# 5,000 values of one argument are searched, and not tried in turn.
+ioctl_policy > ioctl.policy
 "$PROGRAM" build ioctl.policy > out
 grep -q 'at most 1[0-9] comparisons deep' out
 [ "$(grep unreachable out)" = 'line 5001 is unreachable' ]
@@ -45,18 +45,8 @@ timeout 15 "$PROGRAM" build entries.policy > out
 [ "$(grep unreachable out)" = "$(sed -n 's/^allow/line 2 is unreachable for/p' entries.policy)" ]
 
 # 1,500 rules that each test three of 200 bits are too hard to search, so the search has to stop.
-awk 'BEGIN { seed = 1
-             for (n = 0; n < 1500; n++) {
-               printf "errno %d 1", n + 1
-               for (k = 0; k < 3; k++) {
-                 seed = seed * 16807 % 2147483647
-                 bit = 2 ^ (seed % 40)
-                 printf " %s arg%d & %.0f %s 0", k ? "and" : "if", int(seed / 40) % 5, bit,
-                        int(seed / 200) % 2 ? "==" : "!="
-               }
-               print ""
-             }
-             print "errno 1 2 if arg0 == 1\nallow 2 if arg0 == 1\ndefault kill" }' > tangled.policy
+tangle 1500 'errno %d 1' > tangled.policy
+printf 'errno 1 2 if arg0 == 1\nallow 2 if arg0 == 1\ndefault kill\n' >> tangled.policy
 timeout 45 "$PROGRAM" build tangled.policy > out
 grep -q '^line 1[0-9]* may be unreachable, but the search gave up$' out
 grep -qx 'line 1502 is unreachable' out  # An ordinary mistake is still found after that.
@@ -70,21 +60,3 @@ awk 'BEGIN { print "start p0\nattach p0 ioctl"
 "$PROGRAM" run . family.trace > out
 grep -qx 'line 1200003: p100000: call 16: kill' out
 grep -q '^calls: 1000001, refused: 1,' out
-
-# 100,000 workers each take a revision that drops one of 5,000 values, and each is refused the way
-# back. The two policies mustn't be compared again for every worker.
-grep -v '== 7919$' ioctl.policy > revised.policy
-awk 'BEGIN { print "start p\nattach p ioctl"
-             for (n = 0; n < 100000; n++)
-               print "fork p w" n "\nreplace w" n, "ioctl revised\nreplace w" n, "revised ioctl"
-             print "call p 16 0 7919\ncall w99999 16 0 7919" }' > fleet.trace
-timeout 15 "$PROGRAM" run . fleet.trace > out
-[ "$(grep -c ': replace refused: ioctl is looser than revised$' out)" = 100000 ]
-[ "$(grep ': call ' out)" = 'line 300004: w99999: call 16: kill' ]
-
-# Nor must they be if no process ever has the revision, so that its file is read for every refusal.
-awk 'BEGIN { print "start p\nattach p revised"
-             for (n = 0; n < 20000; n++) print "fork p w" n "\nreplace w" n, "revised ioctl"
-           }' > refused.trace
-timeout 15 "$PROGRAM" run . refused.trace > out
-[ "$(grep -c ': replace refused: ioctl is looser than revised$' out)" = 20000 ]

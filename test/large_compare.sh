@@ -1,6 +1,7 @@
 #!/bin/sh
 # Compares policies that are far larger than a real service's, with the built program.
 set -e
+. "$(dirname "$0")/policies.sh"
 
 # Takes the exit code, the last line that's expected, and the files.
 check() {
@@ -48,17 +49,7 @@ check 1 'looser: 10000, stricter: 10000, different: 0' ioctl.policy moved.policy
 grep -qx 'looser for 16: kill (line 10001) -> allow (line 8), example 16 0x0 0x2710 0x7' out
 
 # 1,500 rules that each test three of 200 bits are too hard to search, unless they stay the same.
-awk 'BEGIN { seed = 1
-             for (n = 0; n < 1500; n++) {
-               printf "errno %d 1", n + 1
-               for (k = 0; k < 3; k++) {
-                 seed = seed * 16807 % 2147483647
-                 bit = 2 ^ (seed % 40)
-                 printf " %s arg%d & %.0f %s 0", k ? "and" : "if", int(seed / 40) % 5, bit,
-                        int(seed / 200) % 2 ? "==" : "!="
-               }
-               print ""
-             } }' > tangle
+tangle 1500 'errno %d 1' > tangle
 { cat tangle; echo 'default kill'; } > tangled.policy
 { echo 'log 2'; cat tangled.policy; } > logged.policy
 { cat tangle; echo 'errno 1 1 2'; echo 'default kill'; } > milder.policy

@@ -1,6 +1,7 @@
 #!/bin/sh
 # Replaces policies that are far larger than a real service's, with the built program.
 set -e
+. "$(dirname "$0")/policies.sh"
 
 # Takes OLD and NEW, and whether NEW is `accepted` or `looser`.
 check() {
@@ -64,19 +65,28 @@ check fewer_flags flags looser
 
 # 900 rules that each test three of 200 bits are too hard to search, but can still be locked down.
 seconds=45
-awk 'BEGIN { seed = 1
-             for (n = 0; n < 900; n++) {
-               printf "allow 60"
-               for (k = 0; k < 3; k++) {
-                 seed = seed * 16807 % 2147483647
-                 bit = 2 ^ (seed % 40)
-                 printf " %s arg%d & %.0f %s 0", k ? "and" : "if", int(seed / 40) % 5, bit,
-                        int(seed / 200) % 2 ? "==" : "!="
-               }
-               print ""
-             } }' > tangle
+tangle 900 'allow 60' > tangle
 echo 'default kill' > stop.policy
 cat tangle default > tangled.policy
 cat tangle stop.policy > tangled_stop.policy
 check tangled stop accepted
 check tangled tangled_stop accepted
+
+# 100,000 workers each take a revision that drops one of 5,000 values, and each is refused the way
+# back. The two policies mustn't be compared again for every worker.
+ioctl_policy > ioctl.policy
+grep -v '== 7919$' ioctl.policy > revised.policy
+awk 'BEGIN { print "start p\nattach p ioctl"
+             for (n = 0; n < 100000; n++)
+               print "fork p w" n "\nreplace w" n, "ioctl revised\nreplace w" n, "revised ioctl"
+             print "call p 16 0 7919\ncall w99999 16 0 7919" }' > fleet.trace
+timeout 15 "$PROGRAM" run . fleet.trace > out
+[ "$(grep -c ': replace refused: ioctl is looser than revised$' out)" = 100000 ]
+[ "$(grep ': call ' out)" = 'line 300004: w99999: call 16: kill' ]
+
+# Nor must they be if no process ever has the revision, so that its file is read for every refusal.
+awk 'BEGIN { print "start p\nattach p revised"
+             for (n = 0; n < 20000; n++) print "fork p w" n "\nreplace w" n, "revised ioctl"
+           }' > refused.trace
+timeout 15 "$PROGRAM" run . refused.trace > out
+[ "$(grep -c ': replace refused: ioctl is looser than revised$' out)" = 20000 ]
