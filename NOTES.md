@@ -52,7 +52,8 @@
   however many of its entries have the number.
 
 ### Running
-- A name in a trace has letters, digits, `_`, `-` and `.`, and can't be used for a second process.
+- A name in a trace has letters, digits, `_`, `-` and `.`, and can't be used for a second process. An
+  event for a process that's unknown, or that has had its `exit`, is a mistake.
 - Forking and attaching aren't filtered. They're events of the simulated kernel, with no call number.
 - Once a process is killed, the rest of its events are skipped. Skipped calls and refused replacements
   count as neither calls nor refusals.

@@ -165,8 +165,8 @@ from OLD only by a stricter default. It ignores changes that aren't looser, so `
 
 ## Comparing two policies
 
-`compare OLD NEW [SAMPLE]` shows what an edit does to every possible call. Here, line 9 has become
-`allow 41 if arg0 & 2 == 2`, which also permits raw sockets, though no sampled call shows that:
+`compare OLD NEW [SAMPLE]` shows what an edit does to every possible call. This edit changes three lines.
+Line 9 is now `allow 41 if arg0 & 2 == 2`, which permits raw sockets, though no sampled call shows that:
 
     $ tmp/main compare examples/web.policy examples/edited.policy examples/web.sample
     looser for 41: errno 97 (line 10) -> allow (line 9), example 41 0x2, sampled 0

@@ -1,7 +1,7 @@
 # Prints the large policies that several scripts use. They read this file in, so it has no #! line.
 
-# Rules that each test three of 200 bits, which are too hard to search. It takes their count, and the
-# verdict and calls that each begins with, where %d stands for the rule's position.
+# Rules that each test three of 200 bits, which are too hard to search. It takes their count, and
+# the verdict and calls that each begins with, where %d stands for the rule's position.
 tangle() {
   awk -v count="$1" -v start="$2" '
     BEGIN { seed = 1
